@@ -1,0 +1,23 @@
+# Notes
+
+## Open questions for the owner
+1. **What separates "cross normally" from "cross alone"?** SPEC.md doesn't say, and the program
+   shouldn't invent a safety factor. So the engineer gives two sets of limits, both for one truck:
+   `normal`, which has to leave room for the other traffic on the span, and `alone`. Nothing is
+   added for following trucks, impact or the span's own weight.
+2. **How do more than two axles share the cargo?** Spacings alone don't settle that. A truck is
+   taken to be rigid, on a front and a rear group of axles, and the axles of a group take equal
+   parts of the group's share. Trailers and semi-trailers don't behave so, and aren't covered.
+3. **Can cargo be divided?** Only into the pieces that the planner lists, such as sacks or pallets.
+   All cargo counts as equally urgent, so the aim is to remove the fewest kilograms.
+
+## Rules that must always hold
+1. A truck's axle loads add up exactly to its total weight in kilograms.
+2. A bridge with no rating is never declared passable.
+3. No position of a truck bends a span more than the worst that is reported.
+4. A truck is never told to cross, normally or alone, over one of the engineer's limits for that
+   kind of crossing, and is never refused a crossing whose limits it meets.
+5. Any suggested unloading is checked again against every bridge on the route before it is offered.
+6. A suggestion only removes cargo that is on the truck.
+
+## Other rules
