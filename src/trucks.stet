@@ -35,6 +35,9 @@ pub data Axle {
   kg: Kilograms,
 }
 
+// A truck's axles, from front to rear.
+pub type Axles = List<Axle> where every i in 1..it.size { it[i - 1].offset_mm <= it[i].offset_mm }
+
 pub fn Payload.plus(self, item: Cargo, count: Int) -> Payload {
   kg = count * item.each_kg
   Payload { kg: @kg + kg, kg_mm: @kg_mm + kg * item.at_m.units }
@@ -44,8 +47,8 @@ pub fn Truck.total_kg(self) -> Int {
   @empty_axle_kg.sum() + @cargo.sum(item => item.count * item.each_kg)
 }
 
-// The axles from front to rear, or none if the cargo would lift one off the road.
-pub fn Truck.axles(self) -> List<Axle>? {
+// This is none if the cargo would lift an axle off the road.
+pub fn Truck.axles(self) -> Axles? {
   // The axle loads add up exactly to the truck's total weight.
   claim if result is some(axles) { axles.sum(axle => axle.kg) == @total_kg() }
 
@@ -55,7 +58,7 @@ pub fn Truck.axles(self) -> List<Axle>? {
 }
 
 // The same, if the truck carried `payload` in place of its own cargo.
-pub fn Truck.axles_under(self, payload: Payload) -> List<Axle>? {
+pub fn Truck.axles_under(self, payload: Payload) -> Axles? {
   claim if result is some(axles) {
     axles.sum(axle => axle.kg) == @empty_axle_kg.sum() + payload.kg
   }

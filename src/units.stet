@@ -11,3 +11,6 @@ pub type Kilograms = Int where 1 <= it <= max_kg
 pub type Metres = Decimal(3)
 pub type Length = Metres where 0.001 <= it <= 1000
 pub type Position = Metres where -1000 <= it <= 1000
+
+// Its `units` are newton metres.
+pub type KilonewtonMetres = Decimal(3)

@@ -1,0 +1,79 @@
+// Rolls a truck's axles over a simple span, and finds where they bend it most.
+//
+// The worst bending is always under an axle. While the same run of neighbouring axles is on the
+// span, the bending under one of them is a parabola in the truck's position. So the answer is the
+// highest of those parabolas' peaks, and there's no step size that could miss it. A peak may put
+// one of its run off the span, or another axle on it, but either only makes it an underestimate.
+import ./trucks { Axle, Axles }
+import ./units { KilonewtonMetres, Length, Metres }
+
+// Standard gravity is 9.80665 m/s², so 100,000,000 kg·mm is exactly 980,665 N·m.
+const newton_metres = 980_665
+const kilogram_mm = 100_000_000
+
+// Places are measured from the support that the truck reaches first, to the nearest millimetre.
+pub data WorstPosition {
+  bending_knm: KilonewtonMetres,  // rounded up
+  axle: Size,                     // the index of the axle that it's under
+  axle_at_m: Metres,
+  first_axle_at_m: Metres,  // may be past the far support
+}
+
+// Neighbouring axles, with their moments about one of them, which is called the pivot.
+data Run { kg: Int, ahead_kg_mm: Int = 0, behind_kg_mm: Int = 0 }
+
+pub fn worst_position(axles: Axles, span_m: Length) -> WorstPosition {
+  span = span_m.units
+  var worst = WorstPosition { bending_knm: 0, axle: 0, axle_at_m: 0, first_axle_at_m: 0 }
+  for pivot, axle in axles {
+    run = worst_run(axles, pivot, span)
+    bending_knm = KilonewtonMetres.units(run.peak_nm(span))
+    if bending_knm > worst.bending_knm {
+      axle_at_m = Metres.units(run.peak_at_mm(span))
+      first_axle_at_m = axle_at_m + Metres.units(axle.offset_mm)
+      worst = WorstPosition { bending_knm, axle: pivot, axle_at_m, first_axle_at_m }
+    }
+  }
+
+  worst
+}
+
+// Of the runs around `pivot`, the one with the highest peak.
+fn worst_run(axles: Axles, pivot: Size, span: Int) -> Run {
+  pivot_mm = axles[pivot].offset_mm
+  var front = Run { kg: 0 }, worst = Run { kg: axles[pivot].kg }
+  var worst_nm = worst.peak_nm(span)
+  for first in reverse 0..pivot + 1 {
+    ahead_mm = pivot_mm - axles[first].offset_mm
+    if ahead_mm > span { break }
+    front.kg += axles[first].kg
+    front.ahead_kg_mm += axles[first].kg * ahead_mm
+
+    var run = front
+    for last in pivot..axles.size {
+      behind_mm = axles[last].offset_mm - pivot_mm
+      if ahead_mm + behind_mm > span { break }
+      if last > pivot { run.kg += axles[last].kg }
+      run.behind_kg_mm += axles[last].kg * behind_mm
+      peak_nm = run.peak_nm(span)
+      if peak_nm > worst_nm { (worst, worst_nm) = (run, peak_nm) }
+    }
+  }
+
+  worst
+}
+
+// With the pivot at x, the bending under it, times the span, is
+//     kg·x·(span - x) - ahead·x - behind·(span - x)  =  -kg·x² + slope·x - behind·span.
+fn Run.slope(self, span: Int) -> i128 { i128(@kg) * span - @ahead_kg_mm + @behind_kg_mm }
+
+fn Run.peak_at_mm(self, span: Int) -> Int { Int((@slope(span) + @kg) / (2 * @kg)) }
+
+// Rounding up to a whole N·m, the unit that limits are given in, changes no comparison with one.
+fn Run.peak_nm(self, span: Int) -> Int {
+  slope = @slope(span)
+  scale = 4 * i128(@kg) * span
+  numerator = (slope * slope - scale * @behind_kg_mm) * newton_metres
+  denominator = scale * kilogram_mm
+  Int((numerator + denominator - 1).floor_div(denominator))
+}
