@@ -21,3 +21,8 @@
 6. A suggestion only removes cargo that is on the truck.
 
 ## Other rules
+- A truck that is exactly at a limit meets it.
+- A rating whose `normal` limit is above its `alone` limit is refused, as they're probably swapped.
+- The rear group's share of the cargo is rounded to the nearest kilogram, and the front group takes
+  the rest. Within a group, odd kilograms go to the rearmost axles.
+- Bending uses standard gravity, 9.80665 m/s², and is rounded up to 0.001 kN·m.

@@ -1,0 +1,87 @@
+// Bridges, their engineers' limits, and the verdict on a truck.
+import ./bending { WorstPosition, worst_position }
+import ./trucks { Axles }
+import ./units { Kilograms, KilonewtonMetres, Length }
+
+// The most that one truck may ask of a span. A truck that's exactly at a limit meets it.
+pub data Limits { bending_knm: BendingLimit, axle_kg: Kilograms, width_m: Length }
+
+pub type BendingLimit = KilonewtonMetres where it > 0, "must be above 0"
+
+// A kind of crossing that has no limits isn't allowed.
+pub data Rating {
+  normal: Limits? = none,  // for a truck among other traffic
+  alone: Limits? = none,   // for a truck that has the span to itself
+}
+  where normal is not none or alone is not none, "must have normal or alone limits",
+    not are_swapped(normal, alone), "must not have a normal limit above its alone limit"
+
+// One simple span, supported at both ends.
+pub data Bridge { name: Text, span_m: Length, rating: Rating? = none }
+
+// These are in order from best to worst.
+pub type Verdict = cross_normally | cross_alone | do_not_cross
+
+// What a truck asks of a span.
+pub data Strain { worst: WorstPosition, heaviest_axle_kg: Int, width_m: Length }
+
+pub data Crossing { verdict: Verdict, strain: Strain }
+
+// Swapped limits would send a truck into traffic that the span can only bear alone.
+fn are_swapped(normal: Limits?, alone: Limits?) -> Bool {
+  (some(low), some(high)) = (normal, alone) else return false
+  low.bending_knm > high.bending_knm or low.axle_kg > high.axle_kg or low.width_m > high.width_m
+}
+
+pub spec fn is_within(limits: Limits?, axles: Axles, width_m: Length, span_m: Length) -> Bool {
+  limits is some(most)
+    and worst_position(axles, span_m).bending_knm <= most.bending_knm
+    and axles.all(axle => axle.kg <= most.axle_kg)
+    and width_m <= most.width_m
+}
+
+pub fn Bridge.judge(self, axles: Axles, width_m: Length) -> Crossing {
+  spec meets_normal = is_within(@rating?.normal, axles, width_m, @span_m)
+  spec meets_alone = is_within(@rating?.alone, axles, width_m, @span_m)
+
+  // A bridge with no rating is never declared passable.
+  claim if @rating is none { result.verdict == :do_not_cross }
+
+  // A truck gets the best kind of crossing whose three limits it meets.
+  claim (result.verdict == :cross_normally) == meets_normal
+  claim (result.verdict == :cross_alone) == (meets_alone and not meets_normal)
+
+  // A truck that's too much for the span even by itself is never sent across in any way.
+  claim if @rating?.alone is not none and not meets_alone { result.verdict == :do_not_cross }
+
+  heaviest_axle_kg = heaviest_kg(axles)
+  strain = Strain { worst: worst_position(axles, @span_m), heaviest_axle_kg, width_m }
+  Crossing { verdict: @verdict(strain), strain }
+}
+
+fn heaviest_kg(axles: Axles) -> Int {
+  claim every limit: Kilograms { (result <= limit) == axles.all(axle => axle.kg <= limit) }
+
+  var heaviest = 0
+  for at, axle in axles {
+    invariant every earlier in axles[..at] { earlier.kg <= heaviest }
+    invariant heaviest == 0 or any earlier in axles { earlier.kg == heaviest }
+
+    heaviest = max(heaviest, axle.kg)
+  }
+
+  heaviest
+}
+
+fn Bridge.verdict(self, strain: Strain) -> Verdict {
+  rating = @rating else return :do_not_cross
+  if rating.normal is some(limits) and limits.allow(strain) { return :cross_normally }
+  if rating.alone is some(limits) and limits.allow(strain) { return :cross_alone }
+  :do_not_cross
+}
+
+fn Limits.allow(self, strain: Strain) -> Bool {
+  strain.worst.bending_knm <= @bending_knm
+    and strain.heaviest_axle_kg <= @axle_kg
+    and strain.width_m <= @width_m
+}
