@@ -1,6 +1,7 @@
 // Trucks and bridges that several modules' tests share.
+import ./bridges { Bridge, Limits, Rating }
 import ./trucks { Cargo, Truck }
-import ./units { Kilograms, Metres, Position }
+import ./units { Kilograms, KilonewtonMetres, Metres, Position }
 
 pub fn crate(kg: Kilograms, at_m: Position) -> Cargo { Cargo { name: "crate", each_kg: kg, at_m } }
 
@@ -15,6 +16,21 @@ pub fn lorry(take cargo: List<Cargo>) -> Truck {
     cargo,
   }
 }
+
+// Only its axle limits matter.
+pub fn deck(normal_kg: Kilograms, alone_kg: Kilograms) -> Bridge {
+  normal = Limits { bending_knm: 10_000_000, axle_kg: normal_kg, width_m: 4 }
+  rating = Rating { normal, alone: Limits { ..normal, axle_kg: alone_kg } }
+  Bridge { name: "deck", span_m: 4, rating }
+}
+
+// Only its bending limit matters.
+pub fn girder(bending_knm: KilonewtonMetres) -> Bridge {
+  normal = Limits { bending_knm, axle_kg: 1_000_000, width_m: 4 }
+  Bridge { name: "girder", span_m: 20, rating: Rating { normal } }
+}
+
+pub fn unrated() -> Bridge { Bridge { name: "unrated", span_m: 4 } }
 
 // Generated values of these types make trucks of a likely size, some with overhanging cargo.
 pub data AxleSketch { spacing: u8, weight: u8 }

@@ -43,6 +43,15 @@ pub fn Payload.plus(self, item: Cargo, count: Int) -> Payload {
   Payload { kg: @kg + kg, kg_mm: @kg_mm + kg * item.at_m.units }
 }
 
+// The two differ in nothing but their cargo.
+pub spec fn Truck.has_chassis_of(self, other: Truck) -> Bool {
+  @name == other.name
+    and @width_m == other.width_m
+    and @axle_spacings_m == other.axle_spacings_m
+    and @front_axles == other.front_axles
+    and @empty_axle_kg == other.empty_axle_kg
+}
+
 pub fn Truck.total_kg(self) -> Int {
   @empty_axle_kg.sum() + @cargo.sum(item => item.count * item.each_kg)
 }

@@ -1,0 +1,66 @@
+// The check that a suggestion has to pass. Only this module can make an Unloading.
+import ./bridges { Verdict }
+import ./routes { Route, route_verdict }
+import ./trucks { Cargo, Truck }
+
+// Cargo to remove, after which a truck may cross every bridge on a route.
+pub type Unloading {
+  pub readonly removed: List<Int>,  // how many pieces, for each item of the truck's cargo
+  pub readonly lighter: Truck,      // the truck without them
+  pub readonly verdict: Verdict,    // the lighter truck's, for the whole route
+}
+
+// The lighter truck is `truck` without the removed pieces, all of which were on it.
+pub spec fn Unloading.comes_from(self, truck: Truck) -> Bool {
+  @lighter.has_chassis_of(truck)
+    and @removed.size == truck.cargo.size
+    and @lighter.cargo.size == truck.cargo.size
+    and every at, item in truck.cargo { is_reduced(item, @removed[at], @lighter.cargo[at]) }
+}
+
+spec fn is_reduced(item: Cargo, removed: Int, left: Cargo) -> Bool {
+  0 <= removed <= item.count and left == Cargo { ..item, count: item.count - removed }
+}
+
+// The lighter truck stands on all its axles, and may cross each bridge as its verdict says.
+pub spec fn Unloading.clears(self, route: Route) -> Bool {
+  @verdict != :do_not_cross
+    and @lighter.axles() is some(axles)
+    and @verdict == route_verdict(route, axles, @lighter.width_m)
+}
+
+// Works out the lighter truck's axle loads afresh, and rolls it over every bridge. That includes
+// those that it could already cross, since removing overhanging cargo makes the far axles heavier.
+pub fn check_unloading(truck: Truck, removed: [Int], route: Route) -> Unloading? {
+  claim if result is some(offer) {
+    offer.removed == removed and offer.comes_from(truck) and offer.clears(route)
+  }
+
+  lighter = Truck { ..truck, cargo: try cargo_left(truck.cargo, removed) }
+  verdict = route_verdict(route, try lighter.axles(), lighter.width_m)
+  if verdict == :do_not_cross { return none }
+  Unloading { removed, lighter, verdict }
+}
+
+pub fn Unloading.removed_kg(self) -> Int {
+  var kg = 0
+  for at, item in @lighter.cargo { kg += @removed[at] * item.each_kg }
+  kg
+}
+
+fn cargo_left(cargo: [Cargo], removed: [Int]) -> List<Cargo>? {
+  claim if result is some(left) {
+    removed.size == cargo.size
+      and left.size == cargo.size
+      and every at, item in cargo { is_reduced(item, removed[at], left[at]) }
+  }
+
+  if removed.size != cargo.size { return none }
+  var left = List<Cargo>()
+  for at, item in cargo {
+    if not 0 <= removed[at] <= item.count { return none }
+    left.push(Cargo { ..item, count: item.count - removed[at] })
+  }
+
+  left
+}

@@ -1,0 +1,35 @@
+import ./samples { crate, deck, girder, lorry, unrated }
+
+test "an unloading gets the lighter truck's worst verdict on the route" {
+  truck = lorry([Cargo { ..crate(1000, 4), count: 6 }])
+  route: Route = [deck(9000, 9000), deck(5000, 6000), deck(7000, 7000)]
+  expect check_unloading(truck, [1], route) is none
+  expect check_unloading(truck, [2], route)?.verdict == :cross_alone
+  offer = check_unloading(truck, [3], route) else panic("it passes")
+  expect offer.verdict == :cross_normally
+  expect offer.removed_kg() == 3000 and offer.lighter.total_kg() == 8000
+}
+
+test "an unloading that mends one bridge and breaks another is refused" {
+  // The axles have 6,500 and 5,500 kg, and without the overhanging crate, 7,000 and 3,000.
+  truck = lorry([crate(5000, 0.8), crate(2000, 5)])
+  expect check_unloading(truck, [0, 0], [deck(6500, 6500)]) is not none
+  expect check_unloading(truck, [0, 0], [girder(450)]) is none
+  expect check_unloading(truck, [0, 1], [girder(450)]) is not none
+  expect check_unloading(truck, [0, 1], [girder(450), deck(6500, 6500)]) is none
+}
+
+test "an unloading that would tip the truck is refused" {
+  truck = lorry([crate(1000, 0), crate(3000, 8)])
+  expect check_unloading(truck, [0, 0], [girder(9000)]) is not none
+  expect check_unloading(truck, [1, 0], [girder(9000)]) is none
+}
+
+test "only cargo that's on the truck can be removed" {
+  removed: List<Int> = each([2], [-1], [], [1, 1])
+  expect check_unloading(lorry([crate(1000, 2)]), removed, [girder(9000)]) is none
+}
+
+test "no unloading passes a route with an unrated bridge" {
+  expect check_unloading(lorry([crate(1000, 2)]), [1], [girder(9000), unrated()]) is none
+}
