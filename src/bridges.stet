@@ -27,6 +27,8 @@ pub data Strain { worst: WorstPosition, heaviest_axle_kg: Int, width_m: Length }
 
 pub data Crossing { verdict: Verdict, strain: Strain }
 
+pub fn Verdict.meets(self, goal: Verdict) -> Bool { Int(self) <= Int(goal) }
+
 // Swapped limits would send a truck into traffic that the span can only bear alone.
 fn are_swapped(normal: Limits?, alone: Limits?) -> Bool {
   (some(low), some(high)) = (normal, alone) else return false
