@@ -6,6 +6,7 @@ import ./trucks { Cargo, Payload, Truck }
 
 pub data Proposal {
   removed: List<Int>?,  // how many pieces, for each item of the cargo
+  is_complete: Bool,    // every choice that keeps more was ruled out
 }
 
 type Search {
@@ -21,10 +22,17 @@ type Trial = fits | tips | overloaded
 // What is best left behind depends on which limit is in the way, so each of these is tried.
 type LoadingOrder = front_first | rear_first | middle_first | heaviest_first
 
-pub fn propose(truck: Truck, route: Route, goal: Verdict) -> Proposal {
+// This is a knapsack problem, so ruling out every better choice may take more than `max_steps`.
+pub fn propose(truck: Truck, route: Route, goal: Verdict, max_steps: Size) -> Proposal {
+  // No cargo needs trying if a weightless truck is refused, for its width or a missing rating.
+  if not route_verdict(route, [], truck.width_m).meets(goal) {
+    return Proposal { removed: none, is_complete: true }
+  }
+
   var search = Search { truck, route, goal }
   for order in LoadingOrder.all { search.reload(order) }
-  Proposal { removed: search.best_removed }
+  is_complete = search.try_every_choice(max_steps)
+  Proposal { removed: search.best_removed, is_complete }
 }
 
 // Empties the truck, and puts back as much of each item in turn as will fit.
@@ -49,6 +57,53 @@ fn LoadingOrder.rank(self, item: Cargo, middle_mm: Int) -> Int {
     :middle_first => (item.at_m.units - middle_mm).abs()
     :heaviest_first => -item.each_kg
   }
+}
+
+// A depth-first branch and bound, which loads one item at each level. Returns whether it finished.
+fn Search.try_every_choice(edit self, max_steps: Size) -> Bool {
+  cargo = @truck.cargo
+  overhangs = cargo.map(item => @truck.is_overhanging(item))
+
+  // Overhanging items are settled first. Nothing after them lightens an axle, so from there on an
+  // overloaded branch can be dropped.
+  order = indexes(cargo).sorted_by(at => (not overhangs[at], -cargo[at].each_kg))
+  var removed = List.filled(cargo.size, 0), payload = Payload {}, depth = 0
+  var unsettled_kg = cargo.sum(item => item.count * item.each_kg)
+  var is_descending = true
+  for _ in 0..max_steps {
+    if is_descending and depth == cargo.size { @consider(removed, payload) }
+    if depth == cargo.size or payload.kg + unsettled_kg <= @best_kept_kg { is_descending = false }
+    if is_descending {
+      at = order[depth]
+      item = cargo[at]
+      kept = most_pieces(
+        item,
+        count => overhangs[at] or @trial(payload.plus(item, count)) != :overloaded,
+      )
+      removed[at] = item.count - kept
+      payload = payload.plus(item, kept)
+      unsettled_kg -= item.count * item.each_kg
+      depth += 1
+      continue
+    }
+
+    if depth == 0 { return true }
+
+    // Try the latest item with one piece fewer, or if that can't win, go back to the one before.
+    at = order[depth - 1]
+    item = cargo[at]
+    if removed[at] < item.count and payload.kg - item.each_kg + unsettled_kg > @best_kept_kg {
+      removed[at] += 1
+      payload = payload.plus(item, -1)
+      is_descending = true
+    } else {
+      payload = payload.plus(item, removed[at] - item.count)
+      unsettled_kg += item.count * item.each_kg
+      depth -= 1
+    }
+  }
+
+  false
 }
 
 fn Search.consider(edit self, removed: [Int], kept: Payload) {

@@ -1,7 +1,9 @@
-import ./samples { crate, deck, girder, lorry, unrated }
+import ./unloading { check_unloading }
+import ./units { KilonewtonMetres }
+import ./samples { TruckSketch, crate, deck, girder, lorry, unrated }
 
 fn removal(take cargo: List<Cargo>, route: Route, goal: Verdict = :cross_normally) -> List<Int>? {
-  propose(lorry(cargo), route, goal).removed
+  propose(lorry(cargo), route, goal, 1000).removed
 }
 
 test "just enough sacks are removed for the goal" {
@@ -24,4 +26,54 @@ test "all of the cargo may have to go, and that may not be enough" {
   expect removal([crate(1000, 2)], [deck(3000, 3000)]) == [1]
   expect removal([crate(1000, 2)], [deck(2999, 2999)]) is none
   expect removal([crate(1000, 2)], [unrated()]) is none
+}
+
+test "the full search beats every loading order, and says when it was cut short" {
+  truck = lorry([crate(1200, 4), crate(1000, 4), crate(1000, 4)])
+  route: Route = [deck(4000, 4000)]
+  expect propose(truck, route, :cross_normally, 1000)
+    == Proposal { removed: [1, 0, 0], is_complete: true }
+  expect propose(truck, route, :cross_normally, 2)
+    == Proposal { removed: [0, 1, 1], is_complete: false }
+}
+
+test "a counterweight stays on a truck that couldn't cross empty" {
+  expect removal([crate(500, 1), crate(400, 6)], [deck(2900, 2900)]) == [1, 0]
+}
+
+// Every way to remove some pieces.
+fn all_removals(cargo: [Cargo]) -> List<List<Int>> {
+  var removals: List<List<Int>> = [[]]
+  for item in cargo {
+    removals = removals.flat_map(start => List.filled_by(item.count + 1, count => start + [count]))
+  }
+
+  removals
+}
+
+test "removes as little as the best of all possible removals" (
+  sketch: TruckSketch,
+  axle_cut: u8,
+  bending_cut: u8,
+  is_alone: Bool,
+) {
+  // Five items have up to 1,024 removals.
+  truck = TruckSketch { ..sketch, cargo: sketch.cargo.first_items(5) }.truck()
+  strain = girder(1).judge(truck.axles() else return, truck.width_m).strain
+  axle_kg = strain.heaviest_axle_kg * (100 - Int(axle_cut) % 40) / 100
+  bending_nm = strain.worst.bending_knm.units * (100 - Int(bending_cut) % 30) / 100
+  route: Route = [deck(axle_kg, axle_kg + 300), girder(KilonewtonMetres.units(bending_nm))]
+  goal: Verdict = if is_alone { :cross_alone } else { :cross_normally }
+
+  least_kg = all_removals(truck.cargo)
+    .filter_map(removed => check_unloading(truck, removed, route))
+    .filter(offer => is_alone or offer.verdict == :cross_normally)
+    .map(offer => offer.removed_kg())
+    .min()
+  proposal = propose(truck, route, goal, 100_000)
+  expect proposal.is_complete
+  expect (proposal.removed is none) == (least_kg is none)
+  offer = check_unloading(truck, proposal.removed else return, route) else panic("it was refused")
+  expect offer.removed_kg() == least_kg
+  expect is_alone or offer.verdict == :cross_normally
 }

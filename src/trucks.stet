@@ -90,6 +90,13 @@ pub fn Truck.axles_under(self, payload: Payload) -> Axles? {
   axles
 }
 
+// Whether the item is outside the two groups' centres, where it lightens the far group.
+pub fn Truck.is_overhanging(self, item: Cargo) -> Bool {
+  offsets = @offsets_mm()
+  (front, rear) = (offsets[..@front_axles], offsets[@front_axles..])
+  item.at_m.units * front.size < front.sum() or item.at_m.units * rear.size > rear.sum()
+}
+
 fn Truck.offsets_mm(self) -> List<Int> {
   var offsets: List<Int> = [0]
   for at, spacing in @axle_spacings_m { offsets.push(offsets[at] + spacing.units) }
