@@ -27,7 +27,12 @@ pub data Strain { worst: WorstPosition, heaviest_axle_kg: Int, width_m: Length }
 
 pub data Crossing { verdict: Verdict, strain: Strain }
 
-pub fn Verdict.meets(self, goal: Verdict) -> Bool { Int(self) <= Int(goal) }
+// Whether this verdict is at least as good as `goal`.
+pub fn Verdict.meets(self, goal: Verdict) -> Bool {
+  claim result == (self == goal or self == :cross_normally or goal == :do_not_cross)
+
+  Int(self) <= Int(goal)
+}
 
 // Swapped limits would send a truck into traffic that the span can only bear alone.
 fn are_swapped(normal: Limits?, alone: Limits?) -> Bool {

@@ -8,6 +8,7 @@ pub type Route = List<Bridge> where it.size > 0, "must have at least one bridge"
 
 // A truck's verdict for a route is its worst on any of the bridges.
 pub fn route_verdict(route: Route, axles: Axles, width_m: Length) -> Verdict {
+  claim if route.any(bridge => bridge.rating is none) { result == :do_not_cross }
   claim (result == :do_not_cross)
     == any bridge in route { bridge.judge(axles, width_m).verdict == :do_not_cross }
   claim (result == :cross_normally)
