@@ -1,17 +1,15 @@
 // The library's entry point, which judges a loaded truck on a route.
-import ./bridges { Crossing, Verdict }
-import ./routes { Route, route_verdict }
+import ./bridges { Verdict }
+import ./routes { Route, Trip, judge_trip }
 import ./search
-import ./trucks { Axles, Truck }
+import ./trucks { Truck }
 import ./unloading { Unloading, check_unloading }
 
 pub const default_search_steps = 200_000
 
 pub data Clearance {
-  axles: Axles,
-  crossings: List<Crossing>,  // one for each bridge, in the route's order
-  verdict: Verdict,           // for the whole route
-  advice: List<Advice>,       // one for each better verdict, the nearest first
+  trip: Trip,            // with all of the cargo
+  advice: List<Advice>,  // one for each better verdict, the nearest first
 }
 
 pub data Advice {
@@ -26,24 +24,14 @@ pub data WouldTip {}
 
 pub fn assess(truck: Truck, route: Route, search_steps: Size = default_search_steps) -> Clearance {
   claim fails == (truck.axles() is none)
+  claim if succeeds { result.trip.is_of(truck, route) }
 
   // A truck's axle loads add up exactly to its total weight.
-  claim if succeeds {
-    result.axles == truck.axles() and result.axles.sum(axle => axle.kg) == truck.total_kg()
-  }
-
-  // Every bridge is judged on those loads, and so is the route.
-  claim if succeeds {
-    result.verdict == route_verdict(route, result.axles, truck.width_m)
-      and result.crossings.size == route.size
-      and every at, bridge in route {
-        result.crossings[at] == bridge.judge(result.axles, truck.width_m)
-      }
-  }
+  claim if succeeds { result.trip.axles.sum(axle => axle.kg) == truck.total_kg() }
 
   // A route with an unrated bridge is never declared passable, with or without unloading.
   claim if succeeds and route.any(bridge => bridge.rating is none) {
-    result.verdict == :do_not_cross and result.advice.all(advice => advice.unloading is none)
+    result.trip.verdict == :do_not_cross and result.advice.all(advice => advice.unloading is none)
   }
 
   // Every unloading that's offered has been checked against every bridge.
@@ -51,24 +39,18 @@ pub fn assess(truck: Truck, route: Route, search_steps: Size = default_search_st
     every advice in result.advice { advice.is_sound(truck, route) }
   }
 
-  axles = truck.axles() else fail WouldTip {}
-  crossings = route.map(bridge => bridge.judge(axles, truck.width_m))
-  verdict = route_verdict(route, axles, truck.width_m)
+  trip = judge_trip(truck, route) else fail WouldTip {}
   var advice = List<Advice>()
-  if verdict == :do_not_cross {
-    advice.push(advise(truck, route, :cross_alone, search_steps))
+  for goal in [Verdict.cross_alone, Verdict.cross_normally] {
+    if not trip.verdict.meets(goal) { advice.push(advise(truck, route, goal, search_steps)) }
   }
 
-  if verdict != :cross_normally {
-    advice.push(advise(truck, route, :cross_normally, search_steps))
-  }
-
-  Clearance { axles, crossings, verdict, advice }
+  Clearance { trip, advice }
 }
 
 pub spec fn Advice.is_sound(self, truck: Truck, route: Route) -> Bool {
   if @unloading is some(offer) {
-    offer.comes_from(truck) and offer.clears(route) and offer.verdict.meets(@goal)
+    offer.comes_from(truck) and offer.clears(route) and offer.trip.verdict.meets(@goal)
   }
 }
 
@@ -79,7 +61,7 @@ fn advise(truck: Truck, route: Route, goal: Verdict, search_steps: Size) -> Advi
   var advice = Advice { goal, unloading: none, is_search_complete: proposal.is_complete }
   if proposal.removed is some(removed) {
     offer = check_unloading(truck, removed, route) else panic("the search proposed a refused load")
-    if not offer.verdict.meets(goal) { panic("the search's proposal missed its goal") }
+    if not offer.trip.verdict.meets(goal) { panic("the search's proposal missed its goal") }
     advice.unloading = offer
   }
 

@@ -67,7 +67,7 @@ test "removes as little as the best of all possible removals" (
 
   least_kg = all_removals(truck.cargo)
     .filter_map(removed => check_unloading(truck, removed, route))
-    .filter(offer => is_alone or offer.verdict == :cross_normally)
+    .filter(offer => is_alone or offer.trip.verdict == :cross_normally)
     .map(offer => offer.removed_kg())
     .min()
   proposal = propose(truck, route, goal, 100_000)
@@ -75,5 +75,5 @@ test "removes as little as the best of all possible removals" (
   expect (proposal.removed is none) == (least_kg is none)
   offer = check_unloading(truck, proposal.removed else return, route) else panic("it was refused")
   expect offer.removed_kg() == least_kg
-  expect is_alone or offer.verdict == :cross_normally
+  expect is_alone or offer.trip.verdict == :cross_normally
 }

@@ -1,13 +1,12 @@
 // The check that a suggestion has to pass. Only this module can make an Unloading.
-import ./bridges { Verdict }
-import ./routes { Route, route_verdict }
+import ./routes { Route, Trip, judge_trip }
 import ./trucks { Cargo, Truck }
 
 // Cargo to remove, after which a truck may cross every bridge on a route.
 pub type Unloading {
   pub readonly removed: List<Int>,  // how many pieces, for each item of the truck's cargo
   pub readonly lighter: Truck,      // the truck without them
-  pub readonly verdict: Verdict,    // the lighter truck's, for the whole route
+  pub readonly trip: Trip,          // the lighter truck's
 }
 
 // The lighter truck is `truck` without the removed pieces, all of which were on it.
@@ -22,11 +21,9 @@ spec fn is_reduced(item: Cargo, removed: Int, left: Cargo) -> Bool {
   0 <= removed <= item.count and left == Cargo { ..item, count: item.count - removed }
 }
 
-// The lighter truck stands on all its axles, and may cross each bridge as its verdict says.
+// The lighter truck was judged on every bridge, and none refused it.
 pub spec fn Unloading.clears(self, route: Route) -> Bool {
-  @verdict != :do_not_cross
-    and @lighter.axles() is some(axles)
-    and @verdict == route_verdict(route, axles, @lighter.width_m)
+  @trip.is_of(@lighter, route) and @trip.verdict != :do_not_cross
 }
 
 // Works out the lighter truck's axle loads afresh, and rolls it over every bridge. That includes
@@ -37,9 +34,9 @@ pub fn check_unloading(truck: Truck, removed: [Int], route: Route) -> Unloading?
   }
 
   lighter = Truck { ..truck, cargo: try cargo_left(truck.cargo, removed) }
-  verdict = route_verdict(route, try lighter.axles(), lighter.width_m)
-  if verdict == :do_not_cross { return none }
-  Unloading { removed, lighter, verdict }
+  trip = try judge_trip(lighter, route)
+  if trip.verdict == :do_not_cross { return none }
+  Unloading { removed, lighter, trip }
 }
 
 pub fn Unloading.removed_kg(self) -> Int {

@@ -4,9 +4,9 @@ test "an unloading gets the lighter truck's worst verdict on the route" {
   truck = lorry([Cargo { ..crate(1000, 4), count: 6 }])
   route: Route = [deck(9000, 9000), deck(5000, 6000), deck(7000, 7000)]
   expect check_unloading(truck, [1], route) is none
-  expect check_unloading(truck, [2], route)?.verdict == :cross_alone
+  expect check_unloading(truck, [2], route)?.trip.verdict == :cross_alone
   offer = check_unloading(truck, [3], route) else panic("it passes")
-  expect offer.verdict == :cross_normally
+  expect offer.trip.verdict == :cross_normally
   expect offer.removed_kg() == 3000 and offer.lighter.total_kg() == 8000
 }
 
