@@ -1,0 +1,20 @@
+// A convoy and its route, as a planner writes them in JSON.
+import json { Json }
+import ./routes { Route }
+import ./trucks { Truck }
+
+pub data Plan { trucks: Convoy, route: Route }
+
+// A driver mustn't be able to take another truck's verdict for their own.
+pub type Convoy = List<Truck>
+  where it.size > 0, "must have at least one truck",
+    has_distinct_names(it), "must all have different names"
+
+Plan is Json
+
+// Unknown fields are refused, since a misspelled "count" would make a truck seem lighter.
+pub fn read_plan(source: [u8]) -> Plan { json.decode_strict<Plan>(source) }
+
+fn has_distinct_names(trucks: [Truck]) -> Bool {
+  Set.of(trucks.map(truck => truck.name)).size == trucks.size
+}

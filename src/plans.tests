@@ -1,0 +1,60 @@
+import ./samples { crate, lorry }
+
+const truck = `{"name": "lorry", "width_m": 2.5, "axle_spacings_m": [4], "front_axles": 1, `
+  + `"empty_axle_kg": [3000, 2000], "cargo": [{"name": "crate", "each_kg": 900, "at_m": 3.25}]}`
+
+const limits = `"normal": {"bending_knm": 70, "axle_kg": 8000, "width_m": 3}, `
+  + `"alone": {"bending_knm": 90.5, "axle_kg": 9000, "width_m": 3.5}`
+
+const bridge = `{"name": "culvert", "span_m": 6, "rating": {` + limits + `}}`
+const valid = `{"trucks": [` + truck + `], "route": [` + bridge + `]}`
+
+fn refusal(from: Str, to: Str) -> Text {
+  _ = read_plan(valid.replace(from, to)) catch e { return "{e.path}: {e.reason}" }
+  "accepted"
+}
+
+test "a plan is read" {
+  plan = read_plan(valid)
+  expect plan.trucks == [lorry([crate(900, 3.25)])]
+  expect plan.route[0].rating?.alone?.bending_knm == 90.5
+}
+
+test "a rating that's left out or null means that there is none" {
+  rating = each("", `, "rating": null`)
+  plan = read_plan(valid.replace(`, "rating": {` + limits + `}`, rating))
+  expect plan.route[0].rating is none
+}
+
+test "a truck that makes no sense is refused" {
+  expect refusal("[4]", "[4, 1]")
+    == "trucks[0]: must have one more weight in empty_axle_kg than it has axle_spacings_m"
+  expect refusal("[4]", "[0]") == "trucks[0].axle_spacings_m[0]: must be 0.001 to 1000"
+  expect refusal(`"front_axles": 1`, each(`"front_axles": 0`, `"front_axles": 2`))
+    == "trucks[0]: must have at least one front and one rear axle"
+  expect refusal("900,", "-900,") == "trucks[0].cargo[0].each_kg: must be 1 to 1000000000"
+  expect refusal("3.25", "3.2501")
+    == "trucks[0].cargo[0].at_m: must have at most 3 digits after the point"
+  expect refusal(`"each_kg"`, `"cuont": 9, "each_kg"`).contains("cuont isn't allowed here")
+}
+
+test "a total weight that would overflow is refused" {
+  huge = `{"name": "x", "count": 1000000000, "each_kg": 1000000000, "at_m": 0}, `
+  expect refusal(`"cargo": [`, `"cargo": [` + huge.repeat(20))
+    == "trucks[0]: must weigh at most 1,000,000,000 kg"
+}
+
+test "a bridge that makes no sense is refused" {
+  expect refusal(`"span_m": 6`, `"span_m": 6000`) == "route[0].span_m: must be 0.001 to 1000"
+  expect refusal(limits, "") == "route[0].rating: must have normal or alone limits"
+  expect refusal("70", "0") == "route[0].rating.normal.bending_knm: must be above 0"
+  expect refusal(`"axle_kg": 8000, `, "") == "route[0].rating.normal.axle_kg: is needed"
+  (from, to) = each(("90.5", "69.999"), ("9000", "7999"), ("3.5", "2.999"))
+  expect refusal(from, to) == "route[0].rating: must not have a normal limit above its alone limit"
+}
+
+test "a plan needs a bridge, and trucks that can be told apart" {
+  expect refusal(bridge, "") == "route: must have at least one bridge"
+  expect refusal(truck, "") == "trucks: must have at least one truck"
+  expect refusal(truck, "{truck}, {truck}") == "trucks: must all have different names"
+}
