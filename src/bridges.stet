@@ -6,6 +6,7 @@ import ./units { Kilograms, KilonewtonMetres, Length }
 // The most that one truck may ask of a span. A truck that's exactly at a limit meets it.
 pub data Limits { bending_knm: BendingLimit, axle_kg: Kilograms, width_m: Length }
 
+pub type Limit = bending | axle | width
 pub type BendingLimit = KilonewtonMetres where it > 0, "must be above 0"
 
 // A kind of crossing that has no limits isn't allowed.
@@ -20,7 +21,11 @@ pub data Rating {
 pub data Bridge { name: Text, span_m: Length, rating: Rating? = none }
 
 // These are in order from best to worst.
-pub type Verdict = cross_normally | cross_alone | do_not_cross
+pub table Verdict | words: Str {
+  cross_normally  | "cross normally"
+  cross_alone     | "cross alone"
+  do_not_cross    | "do not cross"
+}
 
 // What a truck asks of a span.
 pub data Strain { worst: WorstPosition, heaviest_axle_kg: Int, width_m: Length }
@@ -88,7 +93,13 @@ fn Bridge.verdict(self, strain: Strain) -> Verdict {
 }
 
 fn Limits.allow(self, strain: Strain) -> Bool {
-  strain.worst.bending_knm <= @bending_knm
-    and strain.heaviest_axle_kg <= @axle_kg
-    and strain.width_m <= @width_m
+  not Limit.all.any(limit => @is_exceeded(limit, strain))
+}
+
+pub fn Limits.is_exceeded(self, limit: Limit, strain: Strain) -> Bool {
+  match limit {
+    :bending => strain.worst.bending_knm > @bending_knm
+    :axle => strain.heaviest_axle_kg > @axle_kg
+    :width => strain.width_m > @width_m
+  }
 }
