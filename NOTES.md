@@ -28,3 +28,5 @@
 - Bending uses standard gravity, 9.80665 m/s², and is rounded up to 0.001 kN·m.
 - A plan is refused whole if it has an unknown field, no truck, no bridge, or two trucks with the
   same name. A bridge may be listed twice, as on a round trip.
+- A truck whose cargo would leave an axle with less than 1 kg is taken as a mistake in the plan. The
+  command then gives no verdicts at all.
