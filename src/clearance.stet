@@ -5,7 +5,7 @@ import ./search
 import ./trucks { Truck }
 import ./unloading { Unloading, check_unloading }
 
-pub const default_search_steps = 200_000
+pub const default_search_steps = 1_000_000
 
 pub data Clearance {
   trip: Trip,            // with all of the cargo

@@ -1,8 +1,8 @@
 // Looks for the heaviest part of a truck's cargo that gets a verdict on a route. It only proposes:
 // `check_unloading` decides what is offered.
-import ./bridges { Verdict }
+import ./bridges { Bridge, Verdict }
 import ./routes { Route, route_verdict }
-import ./trucks { Cargo, Payload, Truck }
+import ./trucks { Axles, Cargo, Payload, Truck }
 
 pub data Proposal {
   removed: List<Int>?,  // how many pieces, for each item of the cargo
@@ -15,9 +15,9 @@ type Search {
   goal: Verdict,
   best_removed: List<Int>? = none,
   best_kept_kg: Int = -1,
+  // The bridges that have refused a load so far. Few ever do, and they're enough to prune by.
+  obstacles: List<Bridge> = [],
 }
-
-type Trial = fits | tips | overloaded
 
 // What is best left behind depends on which limit is in the way, so each of these is tried.
 type LoadingOrder = front_first | rear_first | middle_first | heaviest_first
@@ -42,7 +42,7 @@ fn Search.reload(edit self, order: LoadingOrder) {
   var removed = List.filled(cargo.size, 0), payload = Payload {}
   for at in indexes(cargo).sorted_by(at => order.rank(cargo[at], middle_mm)) {
     item = cargo[at]
-    kept = most_pieces(item, count => @trial(payload.plus(item, count)) == :fits)
+    kept = most_pieces(item, count => @fits(payload.plus(item, count)))
     removed[at] = item.count - kept
     payload = payload.plus(item, kept)
   }
@@ -78,7 +78,7 @@ fn Search.try_every_choice(edit self, max_steps: Size) -> Bool {
       item = cargo[at]
       kept = most_pieces(
         item,
-        count => overhangs[at] or @trial(payload.plus(item, count)) != :overloaded,
+        count => overhangs[at] or not @is_surely_overloaded(payload.plus(item, count)),
       )
       removed[at] = item.count - kept
       payload = payload.plus(item, kept)
@@ -107,15 +107,29 @@ fn Search.try_every_choice(edit self, max_steps: Size) -> Bool {
 }
 
 fn Search.consider(edit self, removed: [Int], kept: Payload) {
-  if kept.kg > @best_kept_kg and @trial(kept) == :fits {
+  if kept.kg > @best_kept_kg and @fits(kept) {
     @best_removed = removed
     @best_kept_kg = kept.kg
   }
 }
 
-fn Search.trial(self, payload: Payload) -> Trial {
-  axles = @truck.axles_under(payload) else return :tips
-  if route_verdict(@route, axles, @truck.width_m).meets(@goal) { :fits } else { :overloaded }
+// Whether the truck stands on all its axles, and meets the goal on the whole route.
+fn Search.fits(edit self, payload: Payload) -> Bool {
+  axles = @truck.axles_under(payload) else return false
+  if @obstacles.any(bridge => @is_refused(bridge, axles)) { return false }
+  obstacle = @route.first_where(bridge => @is_refused(bridge, axles)) else return true
+  @obstacles.push(obstacle)
+  false
+}
+
+// A truck that tips doesn't count, since more cargo may set it down.
+fn Search.is_surely_overloaded(self, payload: Payload) -> Bool {
+  axles = @truck.axles_under(payload) else return false
+  @obstacles.any(bridge => @is_refused(bridge, axles))
+}
+
+fn Search.is_refused(self, bridge: Bridge, axles: Axles) -> Bool {
+  not bridge.judge(axles, @truck.width_m).verdict.meets(@goal)
 }
 
 // Finds by halving the largest count that's accepted, or else 0.
