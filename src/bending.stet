@@ -7,6 +7,8 @@
 import ./trucks { Axle, Axles }
 import ./units { KilonewtonMetres, Length, Metres }
 
+part proofs/bending
+
 // Standard gravity is 9.80665 m/s², so 100,000,000 kg·mm is exactly 980,665 N·m.
 const newton_metres = 980_665
 const kilogram_mm = 100_000_000
@@ -22,10 +24,36 @@ pub data WorstPosition {
 // Neighbouring axles, with their moments about one of them, which is called the pivot.
 data Run { kg: Int, ahead_kg_mm: Int = 0, behind_kg_mm: Int = 0 }
 
+// The textbook influence line: the bending at `section` from 1 kg at `at`, times the span.
+pub spec fn influence(span: Int, section: Int, at: Int) -> Int {
+  if at < 0 or at > span { return 0 }
+  if at <= section { at * (span - section) } else { section * (span - at) }
+}
+
+// The bending at `section` in kg·mm, times the span, while the first axle is at `lead`.
+pub spec fn bending_at(axles: [Axle], span: Int, section: Int, lead: Int) -> Int {
+  axles.sum(axle => axle.kg * influence(span, section, lead - axle.offset_mm))
+}
+
+// At no millimetre of the truck's way is any millimetre of the span bent by more than `nm` N·m.
+pub spec fn never_bends_beyond(axles: [Axle], span: Int, nm: Int) -> Bool {
+  every lead: Int {
+    every section in 0..=span {
+      bending_at(axles, span, section, lead) * 980_665 <= nm * span * 100_000_000
+    }
+  }
+}
+
 pub fn worst_position(axles: Axles, span_m: Length) -> WorstPosition {
+  // No position of the truck bends the span more than the worst that's reported.
+  claim never_bends_beyond(axles, span_m.units, result.bending_knm.units)
+
   span = span_m.units
   var worst = WorstPosition { bending_knm: 0, axle: 0, axle_at_m: 0, first_axle_at_m: 0 }
   for pivot, axle in axles {
+    invariant worst.bending_knm.units >= 0
+    invariant every done in 0..pivot { covers_runs(axles, done, 0, span, worst.bending_knm.units) }
+
     run = worst_run(axles, pivot, span)
     bending_knm = KilonewtonMetres.units(run.peak_nm(span))
     if bending_knm > worst.bending_knm {
@@ -35,15 +63,25 @@ pub fn worst_position(axles: Axles, span_m: Length) -> WorstPosition {
     }
   }
 
+  proof peaks_cover_every_position(axles, span, worst.bending_knm.units)
   worst
 }
 
 // Of the runs around `pivot`, the one with the highest peak.
 fn worst_run(axles: Axles, pivot: Size, span: Int) -> Run {
+  require pivot < axles.size and span > 0
+  claim covers_runs(axles, pivot, 0, span, result.exact_peak(span))
+
+  proof offsets_rise(axles)
   pivot_mm = axles[pivot].offset_mm
   var front = Run { kg: 0 }, worst = Run { kg: axles[pivot].kg }
   var worst_nm = worst.peak_nm(span)
   for first in reverse 0..pivot + 1 {
+    invariant front.kg == weight(axles[first..pivot + 1]) and front.behind_kg_mm == 0
+    invariant front.ahead_kg_mm == -moment(axles[first..pivot + 1], pivot_mm)
+    invariant worst_nm == worst.exact_peak(span)
+    invariant covers_runs(axles, pivot, first, span, worst_nm)
+
     ahead_mm = pivot_mm - axles[first].offset_mm
     if ahead_mm > span { break }
     front.kg += axles[first].kg
@@ -51,6 +89,13 @@ fn worst_run(axles: Axles, pivot: Size, span: Int) -> Run {
 
     var run = front
     for last in pivot..axles.size {
+      invariant run.kg == weight(axles[first..max(last, pivot + 1)])
+      invariant run.ahead_kg_mm == front.ahead_kg_mm
+      invariant run.behind_kg_mm == moment(axles[pivot..last], pivot_mm)
+      invariant worst_nm == worst.exact_peak(span)
+      invariant covers_runs(axles, pivot, first + 1, span, worst_nm)
+      invariant every done in pivot..last { run_peak(axles, first, pivot, done, span) <= worst_nm }
+
       behind_mm = axles[last].offset_mm - pivot_mm
       if ahead_mm + behind_mm > span { break }
       if last > pivot { run.kg += axles[last].kg }
@@ -71,6 +116,9 @@ fn Run.peak_at_mm(self, span: Int) -> Int { Int((@slope(span) + @kg) / (2 * @kg)
 
 // Rounding up to a whole N·m, the unit that limits are given in, changes no comparison with one.
 fn Run.peak_nm(self, span: Int) -> Int {
+  require @kg > 0 and span > 0
+  claim result == @exact_peak(span)
+
   slope = @slope(span)
   scale = 4 * i128(@kg) * span
   numerator = (slope * slope - scale * @behind_kg_mm) * newton_metres
