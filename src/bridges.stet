@@ -1,5 +1,5 @@
 // Bridges, their engineers' limits, and the verdict on a truck.
-import ./bending { WorstPosition, worst_position }
+import ./bending { WorstPosition, never_bends_beyond, worst_position }
 import ./trucks { Axles }
 import ./units { Kilograms, KilonewtonMetres, Length }
 
@@ -52,6 +52,11 @@ pub spec fn is_within(limits: Limits?, axles: Axles, width_m: Length, span_m: Le
     and width_m <= most.width_m
 }
 
+// Wherever the truck is on its way across, the span bends no more than these limits allow.
+spec fn is_never_overbent(limits: Limits?, axles: Axles, span_m: Length) -> Bool {
+  limits is some(most) and never_bends_beyond(axles, span_m.units, most.bending_knm.units)
+}
+
 pub fn Bridge.judge(self, axles: Axles, width_m: Length) -> Crossing {
   spec meets_normal = is_within(@rating?.normal, axles, width_m, @span_m)
   spec meets_alone = is_within(@rating?.alone, axles, width_m, @span_m)
@@ -65,6 +70,10 @@ pub fn Bridge.judge(self, axles: Axles, width_m: Length) -> Crossing {
 
   // A truck that's too much for the span even by itself is never sent across in any way.
   claim if @rating?.alone is not none and not meets_alone { result.verdict == :do_not_cross }
+
+  // A truck that's sent across never bends the span beyond the limit for that kind of crossing.
+  claim if result.verdict == :cross_normally { is_never_overbent(@rating?.normal, axles, @span_m) }
+  claim if result.verdict == :cross_alone { is_never_overbent(@rating?.alone, axles, @span_m) }
 
   heaviest_axle_kg = heaviest_kg(axles)
   strain = Strain { worst: worst_position(axles, @span_m), heaviest_axle_kg, width_m }
