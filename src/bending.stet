@@ -51,9 +51,6 @@ pub fn worst_position(axles: Axles, span_m: Length) -> WorstPosition {
   span = span_m.units
   var worst = WorstPosition { bending_knm: 0, axle: 0, axle_at_m: 0, first_axle_at_m: 0 }
   for pivot, axle in axles {
-    invariant worst.bending_knm.units >= 0
-    invariant every done in 0..pivot { covers_runs(axles, done, 0, span, worst.bending_knm.units) }
-
     run = worst_run(axles, pivot, span)
     bending_knm = KilonewtonMetres.units(run.peak_nm(span))
     if bending_knm > worst.bending_knm {
@@ -79,7 +76,6 @@ fn worst_run(axles: Axles, pivot: Size, span: Int) -> Run {
   for first in reverse 0..pivot + 1 {
     invariant front.kg == weight(axles[first..pivot + 1]) and front.behind_kg_mm == 0
     invariant front.ahead_kg_mm == -moment(axles[first..pivot + 1], pivot_mm)
-    invariant worst_nm == worst.exact_peak(span)
     invariant covers_runs(axles, pivot, first, span, worst_nm)
 
     ahead_mm = pivot_mm - axles[first].offset_mm
@@ -90,7 +86,6 @@ fn worst_run(axles: Axles, pivot: Size, span: Int) -> Run {
     var run = front
     for last in pivot..axles.size {
       invariant run.kg == weight(axles[first..max(last, pivot + 1)])
-      invariant run.ahead_kg_mm == front.ahead_kg_mm
       invariant run.behind_kg_mm == moment(axles[pivot..last], pivot_mm)
       invariant worst_nm == worst.exact_peak(span)
       invariant covers_runs(axles, pivot, first + 1, span, worst_nm)

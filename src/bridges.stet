@@ -84,12 +84,7 @@ fn heaviest_kg(axles: Axles) -> Int {
   claim every limit: Kilograms { (result <= limit) == axles.all(axle => axle.kg <= limit) }
 
   var heaviest = 0
-  for at, axle in axles {
-    invariant every earlier in axles[..at] { earlier.kg <= heaviest }
-    invariant heaviest == 0 or any earlier in axles { earlier.kg == heaviest }
-
-    heaviest = max(heaviest, axle.kg)
-  }
+  for axle in axles { heaviest = max(heaviest, axle.kg) }
 
   heaviest
 }

@@ -80,13 +80,7 @@ proof fn peak_is_highest(kg: Int, ahead: Int, behind: Int, span: Int, x: Int, nm
   prove top - 4 * kg * height == gap * gap
   prove gap * gap >= 0
   highest = peak(kg, ahead, behind, span)
-  prove top * newton_metres <= highest * (4 * kg * span * kilogram_mm) by {
-    unfold peak(kg, ahead, behind, span) 1
-  }
-
-  prove kg * (height * newton_metres) <= kg * (highest * span * kilogram_mm)
-  prove height * newton_metres <= highest * span * kilogram_mm
-  prove highest * span <= nm * span
+  prove top * newton_metres <= highest * (4 * kg * span * kilogram_mm)
 }
 
 proof fn moment_moves(axles: [Axle], from: Int, to: Int) {
@@ -137,6 +131,8 @@ proof fn slide(ahead: [Axle], behind: [Axle], from: Int, to: Int, span: Int, x: 
   moment_moves(behind, from, to)
   gain = (to - from) * drift(ahead, behind, span, x)
   prove gain >= 0
+
+  // The bending changes in a straight line as the point moves.
   prove between(ahead, behind, to, span, x) == between(ahead, behind, from, span, x) + gain
 }
 
@@ -161,10 +157,7 @@ proof fn under_pivot(
   kg = weight(axles[first..end])
   ahead = -moment(axles[first..pivot + 1], point)
   behind = moment(axles[pivot..end], point)
-  prove kg == weight(axles[first..split]) + weight(axles[split..end])
-  prove kg > 0
   prove ahead == -moment(axles[first..split], point)
-  prove behind == moment(axles[split..end], point)
   peak_is_highest(kg, ahead, behind, span, x, nm)
 }
 
@@ -177,7 +170,6 @@ proof fn peaks_cover(axles: [Axle], span: Int, nm: Int, x: Int, lead: Int) {
   first = count_ahead(axles, lead - span)
   split = count_ahead(axles, lead - x)
   end = count_ahead(axles, lead + 1)
-  prove first <= split <= end
   (ahead, behind) = (axles[first..split], axles[split..end])
   prove bending_at(axles, span, x, lead) == between(ahead, behind, lead - x, span, x) by {
     off_the_span(axles[..first], span, x, lead)
@@ -193,7 +185,6 @@ proof fn peaks_cover(axles: [Axle], span: Int, nm: Int, x: Int, lead: Int) {
     prove weight(ahead) >= 0 and weight(behind) >= 0
     slide(ahead, behind, lead - x, axles[pivot].offset_mm, span, x)
     prove fits(axles, first, end - 1, span)
-    prove covers_runs(axles, pivot, 0, span, nm)
     under_pivot(axles, first, split, end, pivot, span, x, nm)
   }
 }
@@ -204,7 +195,6 @@ proof fn peaks_cover_every_position(axles: [Axle], span: Int, nm: Int) {
   require every pivot in 0..axles.size { covers_runs(axles, pivot, 0, span, nm) }
   claim never_bends_beyond(axles, span, nm)
 
-  offsets_rise(axles)
   prove every lead: Int {
     every x in 0..=span {
       bending_at(axles, span, x, lead) * newton_metres <= nm * span * kilogram_mm
