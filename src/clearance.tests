@@ -1,5 +1,7 @@
+import ./bridges { Bridge, Limits, Rating }
 import ./samples { crate, deck, lorry, unrated }
 import ./trucks { Cargo }
+import ./units { Length, Position }
 
 // It has 8,000 kg on its rear axle.
 fn loaded() -> Truck { lorry([Cargo { ..crate(1000, 4), count: 6 }]) }
@@ -41,4 +43,32 @@ test "unloading mends neither a missing rating nor a truck's width" {
 
 test "a truck that would tip gets no verdict" {
   expect assess(lorry([crate(3000, 8)]), [deck(90_000, 90_000)]) fails WouldTip {}
+}
+
+// These types reach the ends of what a plan may hold, with three axles and three items of cargo.
+type Spacing = Length where it <= 500
+type Piece = Int where 1 <= it <= 1000
+type Count = Int where 0 <= it <= 100_000
+type EmptyAxle = Int where 1 <= it <= 233_333_333
+
+test "extreme sizes don't overflow, and the check accepts what the search proposes" (
+  spacings: [Spacing; 2],
+  empty_kg: [EmptyAxle; 3],
+  items: [(Count, Piece, Position); 3],
+  is_twin_steer: Bool,
+  span_m: Length,
+  normal: Limits,
+) {
+  truck = Truck {
+    name: "extreme",
+    width_m: normal.width_m,
+    axle_spacings_m: spacings.map(spacing => spacing),
+    front_axles: if is_twin_steer { 2 } else { 1 },
+    empty_axle_kg: empty_kg.map(kg => kg),
+    cargo: items.map(((count, each_kg, at_m)) => Cargo { name: "item", count, each_kg, at_m }),
+  }
+
+  bridge = Bridge { name: "extreme", span_m, rating: Rating { normal } }
+  clearance = assess(truck, [bridge], search_steps: 50) catch WouldTip {} { return }
+  expect clearance.trip.axles.sum(axle => axle.kg) == truck.total_kg()
 }
