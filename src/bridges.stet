@@ -75,6 +75,9 @@ pub fn Bridge.judge(self, axles: Axles, width_m: Length) -> Crossing {
   claim if result.verdict == :cross_normally { is_never_overbent(@rating?.normal, axles, @span_m) }
   claim if result.verdict == :cross_alone { is_never_overbent(@rating?.alone, axles, @span_m) }
 
+  // The position that's reported is the one that was judged.
+  claim result.strain.worst == worst_position(axles, @span_m)
+
   heaviest_axle_kg = heaviest_kg(axles)
   strain = Strain { worst: worst_position(axles, @span_m), heaviest_axle_kg, width_m }
   Crossing { verdict: @verdict(strain), strain }
