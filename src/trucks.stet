@@ -1,6 +1,8 @@
 // A loaded truck, and the load that it puts on each of its axles.
 import ./units { Kilograms, Length, Position, max_kg, max_mm }
 
+part proofs/trucks
+
 // Some equal pieces of cargo in one place, such as a stack of sacks. A piece can't be divided.
 pub data Cargo {
   name: Text,
@@ -61,8 +63,22 @@ pub fn Truck.axles(self) -> Axles? {
   // The axle loads add up exactly to the truck's total weight.
   claim if result is some(axles) { axles.sum(axle => axle.kg) == @total_kg() }
 
+  // Each axle is in its place with its part of the cargo, and only a truck that tips has none.
+  claim if result is some(axles) { @rests_on(axles, @burden()) } else { @tips_under(@burden()) }
+
+  // Whatever the formula, no weight is moved to an axle that doesn't really bear it.
+  claim if result is some(axles) { @is_balanced_on(axles) and @is_shared_evenly(axles) } by {
+    if result is some(axles) { loads_are_fair(self, axles) }
+  }
+
   var payload = Payload {}
-  for item in @cargo { payload = payload.plus(item, item.count) }
+  for at, item in @cargo {
+    invariant payload.kg == @cargo[..at].sum(each => each.count * each.each_kg)
+    invariant payload.kg_mm == @cargo[..at].sum(each => each.count * each.each_kg * each.at_m.units)
+
+    payload = payload.plus(item, item.count)
+  }
+
   @axles_under(payload)
 }
 
@@ -72,18 +88,37 @@ pub fn Truck.axles_under(self, payload: Payload) -> Axles? {
     axles.sum(axle => axle.kg) == @empty_axle_kg.sum() + payload.kg
   }
 
+  claim if result is some(axles) {
+    @rests_on(axles, payload.burden())
+  } else {
+    @tips_under(payload.burden()) or @empty_axle_kg.sum() + payload.kg > max_kg
+  }
+
   offsets = @offsets_mm()
   rear_kg = rear_share(payload, offsets[..@front_axles], offsets[@front_axles..])
   shares = split_evenly(payload.kg - rear_kg, @front_axles)
     + split_evenly(rear_kg, offsets.size - @front_axles)
 
+  proof groups_are_apart(self)
+  prove offsets[..@front_axles] == @places_mm()[..@front_axles]
+  prove offsets[@front_axles..] == @places_mm()[@front_axles..]
+  prove rear_kg == @lever().rear_kg(payload.burden())
+  prove every at, empty_kg in @empty_axle_kg {
+    empty_kg + shares[at] == @load_kg(payload.burden(), at)
+  }
+
   var axles = List<Axle>()
   for at, empty_kg in @empty_axle_kg {
     invariant axles.sum(axle => axle.kg) == @empty_axle_kg[..at].sum() + shares[..at].sum()
+    invariant axles.size == at
+    invariant every done, axle in axles {
+      axle.offset_mm == offsets[done] and axle.kg == @empty_axle_kg[done] + shares[done]
+    }
 
     kg = empty_kg + shares[at]
 
     // One axle can only have more than the whole weight if another has lifted.
+    proof no_axle_has_more_than_all(@empty_axle_kg, shares, at)
     axles.push(Axle { offset_mm: offsets[at], kg: try Kilograms.of(kg) })
   }
 
@@ -98,14 +133,25 @@ pub fn Truck.is_overhanging(self, item: Cargo) -> Bool {
 }
 
 fn Truck.offsets_mm(self) -> List<Int> {
+  claim result == @places_mm()
+
   var offsets: List<Int> = [0]
-  for at, spacing in @axle_spacings_m { offsets.push(offsets[at] + spacing.units) }
+  for at, spacing in @axle_spacings_m {
+    invariant offsets.size == at + 1
+    invariant every done, mm in offsets { mm == @place_mm(done) }
+
+    offsets.push(offsets[at] + spacing.units)
+  }
+
   offsets
 }
 
 // The lever rule between the centres of the two groups, to the nearest kilogram. The share is
 // negative for cargo ahead of the front group, and above its weight for cargo behind the rear one.
 fn rear_share(payload: Payload, front_offsets: [Int], rear_offsets: [Int]) -> Int {
+  spec lever = lever_between(front_offsets, rear_offsets)
+  claim if lever.rear > lever.front { result == lever.rear_kg(payload.burden()) }
+
   // Lengths are multiplied by the sizes of both groups, which makes the centres whole numbers.
   front_centre = i128(front_offsets.sum()) * rear_offsets.size
   rear_centre = i128(rear_offsets.sum()) * front_offsets.size
@@ -120,15 +166,124 @@ fn rear_share(payload: Payload, front_offsets: [Int], rear_offsets: [Int]) -> In
 fn split_evenly(kg: Int, count: Int) -> List<Int> {
   require count >= 1
   claim result.size == count and result.sum() == kg
+  claim every at, share in result { share == even_part(kg, count, at) }
 
   var shares = List<Int>(), left = kg
   for at in 0..count {
     invariant shares.size == at and shares.sum() + left == kg and (at < count or left == 0)
+    invariant every done, share in shares { share == even_part(kg, count, done) }
+    invariant left == parts_from(kg, count, at)
 
+    proof next_part(kg, count, at)
     share = left.floor_div(count - at)
     shares.push(share)
     left -= share
   }
 
   shares
+}
+
+// What the claims above mean.
+
+// A Payload whose numbers have no limit.
+pub spec data Burden { kg: Int, kg_mm: Int }
+
+pub spec fn Payload.burden(self) -> Burden { Burden { kg: @kg, kg_mm: @kg_mm } }
+
+pub spec fn Truck.burden(self) -> Burden {
+  Burden {
+    kg: @cargo.sum(item => item.count * item.each_kg),
+    kg_mm: @cargo.sum(item => item.count * item.each_kg * item.at_m.units),
+  }
+}
+
+// These are the truck's axles, each in its place and with its part of the burden.
+pub spec fn Truck.rests_on(self, axles: [Axle], burden: Burden) -> Bool {
+  axles.size == @empty_axle_kg.size and every at, axle in axles {
+    axle.offset_mm == @place_mm(at) and axle.kg == @load_kg(burden, at)
+  }
+}
+
+pub spec fn Truck.tips_under(self, burden: Burden) -> Bool {
+  any at in 0..@empty_axle_kg.size { @load_kg(burden, at) < 1 }
+}
+
+// What the two groups have gained, acting at their centres, balances the cargo.
+pub spec fn Truck.is_balanced_on(self, axles: [Axle]) -> Bool {
+  if axles.size != @empty_axle_kg.size { return false }
+  (front, rear) = (axles[..@front_axles], axles[@front_axles..])
+  front_kg = front.sum(axle => axle.kg) - @empty_axle_kg[..@front_axles].sum()
+  rear_kg = rear.sum(axle => axle.kg) - @empty_axle_kg[@front_axles..].sum()
+  lever_between(front.map(axle => axle.offset_mm), rear.map(axle => axle.offset_mm))
+    .balances(@burden(), front_kg, rear_kg)
+}
+
+// Of two axles in a group, the one behind takes as much cargo as the other, or a kilogram more.
+pub spec fn Truck.is_shared_evenly(self, axles: [Axle]) -> Bool {
+  axles.size == @empty_axle_kg.size and every behind in 0..axles.size {
+    every ahead in 0..behind {
+      if (ahead < @front_axles) == (behind < @front_axles) {
+        0
+          <= (axles[behind].kg - @empty_axle_kg[behind]) - (axles[ahead].kg - @empty_axle_kg[ahead])
+          <= 1
+      }
+    }
+  }
+}
+
+// How far an axle is behind the first.
+pub spec fn Truck.place_mm(self, at: Int) -> Int {
+  if not 0 <= at <= @axle_spacings_m.size { return 0 }
+  @axle_spacings_m[..at].sum(spacing => spacing.units)
+}
+
+spec fn Truck.places_mm(self) -> [Int] {
+  range_list(0, @empty_axle_kg.size).map(at => @place_mm(at))
+}
+
+// The weight on one axle, rounded as NOTES.md says.
+pub spec fn Truck.load_kg(self, burden: Burden, at: Int) -> Int {
+  opaque
+  if not 0 <= at < @empty_axle_kg.size { return 0 }
+  rear_kg = @lever().rear_kg(burden)
+  if at < @front_axles {
+    return @empty_axle_kg[at] + even_part(burden.kg - rear_kg, @front_axles, at)
+  }
+
+  @empty_axle_kg[at] + even_part(rear_kg, @empty_axle_kg.size - @front_axles, at - @front_axles)
+}
+
+spec fn even_part(kg: Int, count: Int, at: Int) -> Int {
+  opaque
+  if count < 1 { 0 } else { (kg + at).floor_div(count) }
+}
+
+// How far the centres of the two groups are behind the first axle, in 1/`parts` mm.
+spec data Lever { front: Int, rear: Int, parts: Int }
+
+spec fn lever_between(front: [Int], rear: [Int]) -> Lever {
+  Lever {
+    front: front.sum() * rear.size,
+    rear: rear.sum() * front.size,
+    parts: front.size * rear.size,
+  }
+}
+
+spec fn Truck.lever(self) -> Lever {
+  opaque
+  lever_between(@places_mm()[..@front_axles], @places_mm()[@front_axles..])
+}
+
+// The moments differ by no more than moving half a kilogram between the groups would change them.
+spec fn Lever.balances(self, burden: Burden, front_kg: Int, rear_kg: Int) -> Bool {
+  opaque
+  excess = front_kg * @front + rear_kg * @rear - burden.kg_mm * @parts
+  @front - @rear <= 2 * excess <= @rear - @front
+}
+
+spec fn Lever.rear_kg(self, burden: Burden) -> Int {
+  opaque
+  wheelbase = @rear - @front
+  if wheelbase <= 0 { return 0 }
+  (2 * (burden.kg_mm * @parts - @front * burden.kg) + wheelbase).floor_div(2 * wheelbase)
 }

@@ -33,6 +33,24 @@ test "a group shares its load, and no odd kilogram is lost" {
   expect truck.offsets_mm() == [0, 2000, 5000, 7000]
 }
 
+test "half a kilogram goes to the rear, even from a share that is negative" {
+  expect loads(lorry([crate(1, 2)])) == [3000, 2001]
+  expect loads(lorry([crate(1, 1.999)])) == [3001, 2000]
+  expect loads(lorry([crate(1, -2)])) == [3001, 2000]
+  expect loads(lorry([crate(1, -2.001)])) == [3002, 1999]
+}
+
+test "a group that is lightened shares that too" {
+  // The crate is a quarter of the wheelbase ahead, which takes 101 kg off the rear group.
+  truck = Truck {
+    ..lorry([crate(404, -1)]),
+    axle_spacings_m: [3, 2],
+    empty_axle_kg: [3000, 2000, 2000],
+  }
+
+  expect loads(truck) == [3505, 1949, 1950]
+}
+
 test "the axles balance the cargo, to within a kilogram each" (sketch: TruckSketch) {
   truck = sketch.truck()
   axles = truck.axles() else return
