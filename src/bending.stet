@@ -30,17 +30,43 @@ pub spec fn influence(span: Int, section: Int, at: Int) -> Int {
   if at <= section { at * (span - section) } else { section * (span - at) }
 }
 
-// The bending at `section` in kg·mm, times the span, while the first axle is at `lead`.
-pub spec fn bending_at(axles: [Axle], span: Int, section: Int, lead: Int) -> Int {
-  axles.sum(axle => axle.kg * influence(span, section, lead - axle.offset_mm))
+// A section of the span, while the first axle is at `lead`. Both are in 1/`parts` mm, so the
+// claims aren't tied to any step size.
+pub spec data Spot { parts: Int, section: Int, lead: Int }
+
+// The bending at the spot in kg·mm, times the span and the square of its parts.
+pub spec fn bending_at(axles: [Axle], span: Int, spot: Spot) -> Int {
+  axles.sum(
+    axle => axle.kg
+      * influence(span * spot.parts, spot.section, spot.lead - axle.offset_mm * spot.parts)
+  )
 }
 
-// At no millimetre of the truck's way is any millimetre of the span bent by more than `nm` N·m.
+// The spot is on the span, and is bent by more than `nm` N·m.
+pub spec fn bends_beyond(axles: [Axle], span: Int, spot: Spot, nm: Int) -> Bool {
+  opaque
+  spot.parts >= 1
+    and 0 <= spot.section <= span * spot.parts
+    and bending_at(axles, span, spot) * 980_665 > nm * span * spot.parts * spot.parts * 100_000_000
+}
+
+// Wherever the truck is on its way, no part of the span is bent by more than `nm` N·m.
 pub spec fn never_bends_beyond(axles: [Axle], span: Int, nm: Int) -> Bool {
-  every lead: Int {
-    every section in 0..=span {
-      bending_at(axles, span, section, lead) * 980_665 <= nm * span * 100_000_000
-    }
+  every spot: Spot { not bends_beyond(axles, span, spot, nm) }
+}
+
+// The spot is right under this axle, which is within half a millimetre of `mm`.
+pub spec fn Spot.is_under(self, axle: Axle, mm: Int) -> Bool {
+  opaque
+  @lead == @section + axle.offset_mm * @parts and -@parts <= 2 * (@section - mm * @parts) <= @parts
+}
+
+// Under this axle, when it's at `mm` to the nearest millimetre, the bending rounds up to `nm` or
+// more.
+pub spec fn reaches(axles: [Axle], span: Int, axle: Axle, mm: Int, nm: Int) -> Bool {
+  opaque
+  any spot: Spot {
+    spot.is_under(axle, mm) and bends_beyond(axles, span, spot, nm - 1)
   }
 }
 
@@ -48,9 +74,55 @@ pub fn worst_position(axles: Axles, span_m: Length) -> WorstPosition {
   // No position of the truck bends the span more than the worst that's reported.
   claim never_bends_beyond(axles, span_m.units, result.bending_knm.units)
 
+  // That worst is really reached, under the axle and at the place that are reported.
+  claim if axles.size > 0 {
+    result.axle < axles.size
+      and result.first_axle_at_m.units == result.axle_at_m.units + axles[result.axle].offset_mm
+      and reaches(
+        axles,
+        span_m.units,
+        axles[result.axle],
+        result.axle_at_m.units,
+        result.bending_knm.units,
+      )
+  }
+
+  // So comparing it with a limit is the same as comparing every position with that limit.
+  claim every limit: Int {
+    if limit >= 0 {
+      (result.bending_knm.units <= limit) == never_bends_beyond(axles, span_m.units, limit)
+    }
+  } by {
+    if axles.size > 0 {
+      only_higher_limits_hold(
+        axles,
+        span_m.units,
+        axles[result.axle],
+        result.axle_at_m.units,
+        result.bending_knm.units,
+        limit,
+      )
+    }
+
+    if result.bending_knm.units <= limit {
+      higher_limit_holds(axles, span_m.units, result.bending_knm.units, limit)
+    }
+  }
+
   span = span_m.units
   var worst = WorstPosition { bending_knm: 0, axle: 0, axle_at_m: 0, first_axle_at_m: 0 }
   for pivot, axle in axles {
+    invariant if pivot == 0 {
+      worst.bending_knm == 0
+    } else {
+      worst.axle < axles.size
+        and worst.first_axle_at_m.units == worst.axle_at_m.units + axles[worst.axle].offset_mm
+        and reaches(axles, span, axles[worst.axle], worst.axle_at_m.units, worst.bending_knm.units)
+    }
+
+    invariant worst.bending_knm >= 0
+    invariant every done in 0..pivot { covers_runs(axles, done, 0, span, worst.bending_knm.units) }
+
     run = worst_run(axles, pivot, span)
     bending_knm = KilonewtonMetres.units(run.peak_nm(span))
     if bending_knm > worst.bending_knm {
@@ -68,12 +140,16 @@ pub fn worst_position(axles: Axles, span_m: Length) -> WorstPosition {
 fn worst_run(axles: Axles, pivot: Size, span: Int) -> Run {
   require pivot < axles.size and span > 0
   claim covers_runs(axles, pivot, 0, span, result.exact_peak(span))
+  claim result.is_reached(axles, pivot, span) and result.exact_peak(span) > 0
 
   proof offsets_rise(axles)
   pivot_mm = axles[pivot].offset_mm
   var front = Run { kg: 0 }, worst = Run { kg: axles[pivot].kg }
   var worst_nm = worst.peak_nm(span)
+  proof peak_is_reached(axles, pivot, pivot, pivot, span, worst)
+  proof one_axle_bends(axles[pivot].kg, span)
   for first in reverse 0..pivot + 1 {
+    invariant worst.is_reached(axles, pivot, span) and worst_nm > 0
     invariant front.kg == weight(axles[first..pivot + 1]) and front.behind_kg_mm == 0
     invariant front.ahead_kg_mm == -moment(axles[first..pivot + 1], pivot_mm)
     invariant covers_runs(axles, pivot, first, span, worst_nm)
@@ -88,6 +164,7 @@ fn worst_run(axles: Axles, pivot: Size, span: Int) -> Run {
       invariant run.kg == weight(axles[first..max(last, pivot + 1)])
       invariant run.behind_kg_mm == moment(axles[pivot..last], pivot_mm)
       invariant worst_nm == worst.exact_peak(span)
+      invariant worst.is_reached(axles, pivot, span) and worst_nm > 0
       invariant covers_runs(axles, pivot, first + 1, span, worst_nm)
       invariant every done in pivot..last { run_peak(axles, first, pivot, done, span) <= worst_nm }
 
@@ -96,6 +173,7 @@ fn worst_run(axles: Axles, pivot: Size, span: Int) -> Run {
       if last > pivot { run.kg += axles[last].kg }
       run.behind_kg_mm += axles[last].kg * behind_mm
       peak_nm = run.peak_nm(span)
+      proof peak_is_reached(axles, first, pivot, last, span, run)
       if peak_nm > worst_nm { (worst, worst_nm) = (run, peak_nm) }
     }
   }
@@ -107,7 +185,11 @@ fn worst_run(axles: Axles, pivot: Size, span: Int) -> Run {
 //     kg·x·(span - x) - ahead·x - behind·(span - x)  =  -kg·x² + slope·x - behind·span.
 fn Run.slope(self, span: Int) -> i128 { i128(@kg) * span - @ahead_kg_mm + @behind_kg_mm }
 
-fn Run.peak_at_mm(self, span: Int) -> Int { Int((@slope(span) + @kg) / (2 * @kg)) }
+fn Run.peak_at_mm(self, span: Int) -> Int {
+  claim if @kg > 0 { result == @exact_peak_at(span) }
+
+  Int((@slope(span) + @kg) / (2 * @kg))
+}
 
 // Rounding up to a whole N·m, the unit that limits are given in, changes no comparison with one.
 fn Run.peak_nm(self, span: Int) -> Int {

@@ -33,23 +33,19 @@ test "the heaviest truck on the longest span doesn't overflow" {
     == 2_451_662_497.549
 }
 
-// Textbook statics, in N·m: take the first support's reaction, and then cut under each axle.
-fn bending_by_statics(axles: [Axle], span: F64, first_axle_at: F64) -> F64 {
-  forces = axles
-    .map(axle => (first_axle_at - F64(axle.offset_mm) / 1000.0, F64(axle.kg) * 9.80665))
-    .filter(((at, _)) => 0.0 <= at <= span)
-  var reaction = 0.0, worst = 0.0
-  for (at, newtons) in forces { reaction += newtons * (span - at) / span }
-  for (cut, _) in forces {
-    var moment = reaction * cut
-    for (at, newtons) in forces {
-      if at < cut { moment -= newtons * (cut - at) }
-    }
-
-    worst = max(worst, moment)
+// Textbook statics, in N·m: take the first support's reaction, and then cut the span at `cut`.
+fn bending_by_statics(axles: [Axle], span_mm: Int, first_axle_mm: Int, cut_mm: Int) -> F64 {
+  (span, cut) = (F64(span_mm) / 1000.0, F64(cut_mm) / 1000.0)
+  var reaction = 0.0, behind_cut = 0.0
+  for axle in axles {
+    at_mm = first_axle_mm - axle.offset_mm
+    if not 0 <= at_mm <= span_mm { continue }
+    (at, newtons) = (F64(at_mm) / 1000.0, F64(axle.kg) * 9.80665)
+    reaction += newtons * (span - at) / span
+    if at < cut { behind_cut += newtons * (cut - at) }
   }
 
-  worst
+  reaction * cut - behind_cut
 }
 
 test "the reported bending occurs where it says, and no step of a roll exceeds it" (
@@ -58,14 +54,23 @@ test "the reported bending occurs where it says, and no step of a roll exceeds i
 ) {
   axles = sketch.truck().axles() else return
   span_mm = 2000 + 113 * Int(length)
-  span = F64(span_mm) / 1000.0
   worst = worst_position(axles, Metres.units(span_mm))
   reported = F64(worst.bending_knm.units)
 
+  // The report prints just the axle and its place, so the truck is set down by those.
+  cut_mm = worst.axle_at_m.units
+  first_axle_mm = cut_mm + axles[worst.axle].offset_mm
+  expect 0 <= cut_mm <= span_mm and worst.first_axle_at_m.units == first_axle_mm
+
   // Rounding up adds less than 1 N·m, and half a millimetre off a peak loses far less.
-  there = bending_by_statics(axles, span, F64(worst.first_axle_at_m.units) / 1000.0)
-  expect reported - 1.5 < there
+  expect reported - 1.5
+    < bending_by_statics(axles, span_mm, first_axle_mm, cut_mm)
+    <= reported + 0.000_001
   for mm in 0..span_mm + axles[axles.size - 1].offset_mm by 25 {
-    expect bending_by_statics(axles, span, F64(mm) / 1000.0) <= reported + 0.000_001
+    for axle in axles {
+      under_mm = mm - axle.offset_mm
+      if not 0 <= under_mm <= span_mm { continue }
+      expect bending_by_statics(axles, span_mm, mm, under_mm) <= reported + 0.000_001
+    }
   }
 }

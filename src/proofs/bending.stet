@@ -1,4 +1,4 @@
-// Why the highest peak of any run is at least the bending in every position.
+// Why the highest peak of any run is at least the bending in every position, and is itself reached.
 part of bending
 
 spec fn weight(axles: [Axle]) -> Int { axles.sum(axle => axle.kg) }
@@ -6,6 +6,11 @@ spec fn weight(axles: [Axle]) -> Int { axles.sum(axle => axle.kg) }
 // The axles' moment about a point on the truck. It's positive for those behind the point.
 spec fn moment(axles: [Axle], point: Int) -> Int {
   axles.sum(axle => axle.kg * (axle.offset_mm - point))
+}
+
+// The same in 1/`parts` mm.
+spec fn fine_moment(axles: [Axle], parts: Int, point: Int) -> Int {
+  axles.sum(axle => axle.kg * (axle.offset_mm * parts - point))
 }
 
 spec fn parabola(kg: Int, ahead: Int, behind: Int, span: Int, x: Int) -> Int {
@@ -22,6 +27,20 @@ spec fn peak(kg: Int, ahead: Int, behind: Int, span: Int) -> Int {
 }
 
 spec fn Run.exact_peak(self, span: Int) -> Int { peak(@kg, @ahead_kg_mm, @behind_kg_mm, span) }
+
+spec fn Run.exact_peak_at(self, span: Int) -> Int {
+  if @kg <= 0 {
+    0
+  } else {
+    (@kg * span - @ahead_kg_mm + @behind_kg_mm + @kg) / (2 * @kg)
+  }
+}
+
+spec fn Run.is_reached(self, axles: [Axle], pivot: Int, span: Int) -> Bool {
+  0 <= pivot < axles.size
+    and @kg > 0
+    and reaches(axles, span, axles[pivot], @exact_peak_at(span), @exact_peak(span))
+}
 
 spec fn run_peak(axles: [Axle], first: Int, pivot: Int, last: Int, span: Int) -> Int {
   if not 0 <= first <= pivot <= last < axles.size { return 0 }
@@ -55,85 +74,163 @@ proof fn offsets_rise(axles: [Axle]) {
 }
 
 // How many axles are ahead of a point on the truck.
-spec fn count_ahead(axles: [Axle], point: Int) -> Int {
+spec fn count_ahead(axles: [Axle], parts: Int, point: Int) -> Int {
   opaque
 
   claim 0 <= result <= axles.size
-  claim every i in 0..result { axles[i].offset_mm < point }
-  claim if is_in_order(axles) {
-    every i in result..axles.size { axles[i].offset_mm >= point }
+  claim every i in 0..result { axles[i].offset_mm * parts < point }
+  claim if is_in_order(axles) and parts >= 1 {
+    every i in result..axles.size { axles[i].offset_mm * parts >= point }
   }
 
-  axles.find_where(axle => axle.offset_mm >= point) else axles.size
+  axles.find_where(axle => axle.offset_mm * parts >= point) else axles.size
 }
 
-proof fn peak_is_highest(kg: Int, ahead: Int, behind: Int, span: Int, x: Int, nm: Int) {
+// The parabola with every length in 1/`parts` mm.
+spec fn fine_parabola(kg: Int, ahead: Int, behind: Int, span: Int, parts: Int, x: Int) -> Int {
+  parabola(kg, ahead * parts, behind * parts, span * parts, x)
+}
+
+proof fn peak_is_highest(kg: Int, ahead: Int, behind: Int, span: Int, parts: Int, x: Int, nm: Int) {
   require kg > 0 and span > 0 and peak(kg, ahead, behind, span) <= nm
-  claim parabola(kg, ahead, behind, span, x) * newton_metres <= nm * span * kilogram_mm
+  claim fine_parabola(kg, ahead, behind, span, parts, x) * newton_metres
+    <= nm * span * parts * parts * kilogram_mm
 
   slope = kg * span - ahead + behind
   top = slope * slope - 4 * kg * span * behind
-  height = parabola(kg, ahead, behind, span, x)
-  gap = slope - 2 * kg * x
+  height = fine_parabola(kg, ahead, behind, span, parts, x)
+  gap = slope * parts - 2 * kg * x
 
   // This completes the square.
-  prove top - 4 * kg * height == gap * gap
+  prove top * (parts * parts) - 4 * kg * height == gap * gap
   prove gap * gap >= 0
   highest = peak(kg, ahead, behind, span)
   prove top * newton_metres <= highest * (4 * kg * span * kilogram_mm)
+  multiply(highest, nm, 4 * kg * span * kilogram_mm)
+  prove parts * parts >= 0
+  multiply(top * newton_metres, nm * (4 * kg * span * kilogram_mm), parts * parts)
+  multiply(nm * span * parts * parts * kilogram_mm + 1, height * newton_metres, 4 * kg)
 }
 
-proof fn moment_moves(axles: [Axle], from: Int, to: Int) {
-  claim moment(axles, to) == moment(axles, from) + (from - to) * weight(axles)
-
-  if axles.size > 0 { moment_moves(axles[..axles.size - 1], from, to) }
+proof fn multiply(low: Int, high: Int, factor: Int) {
+  claim if low <= high and factor >= 0 { low * factor <= high * factor }
 }
 
-proof fn off_the_span(axles: [Axle], span: Int, x: Int, lead: Int) {
-  require every axle in axles { not 0 <= lead - axle.offset_mm <= span }
-  claim bending_at(axles, span, x, lead) == 0
+proof fn moment_moves(axles: [Axle], parts: Int, from: Int, to: Int) {
+  claim fine_moment(axles, parts, to)
+    == fine_moment(axles, parts, from) + (from - to) * weight(axles)
 
-  if axles.size > 0 { off_the_span(axles[..axles.size - 1], span, x, lead) }
+  if axles.size > 0 { moment_moves(axles[..axles.size - 1], parts, from, to) }
 }
 
-proof fn ahead_of_section(axles: [Axle], span: Int, x: Int, lead: Int) {
-  require x >= 0 and every axle in axles { x < lead - axle.offset_mm <= span }
-  claim bending_at(axles, span, x, lead)
-    == parabola(weight(axles), -moment(axles, lead - x), 0, span, x)
+proof fn moment_scales(axles: [Axle], parts: Int, point: Int) {
+  claim fine_moment(axles, parts, point * parts) == moment(axles, point) * parts
 
-  if axles.size > 0 { ahead_of_section(axles[..axles.size - 1], span, x, lead) }
+  if axles.size > 0 { moment_scales(axles[..axles.size - 1], parts, point) }
 }
 
-proof fn behind_section(axles: [Axle], span: Int, x: Int, lead: Int) {
-  require x <= span and every axle in axles { 0 <= lead - axle.offset_mm <= x }
-  claim bending_at(axles, span, x, lead)
-    == parabola(weight(axles), 0, moment(axles, lead - x), span, x)
+// How far an axle is from the first support.
+spec fn Spot.place_of(self, axle: Axle) -> Int { @lead - axle.offset_mm * @parts }
 
-  if axles.size > 0 { behind_section(axles[..axles.size - 1], span, x, lead) }
+// The bending at the spot, if these axles are on the span, on each side of its section.
+spec fn between(ahead: [Axle], behind: [Axle], span: Int, spot: Spot) -> Int {
+  point = spot.lead - spot.section
+  parabola(
+    weight(ahead) + weight(behind),
+    -fine_moment(ahead, spot.parts, point),
+    fine_moment(behind, spot.parts, point),
+    span * spot.parts,
+    spot.section,
+  )
 }
 
-// The bending at x, under a point of the truck that has these axles on each side of it.
-spec fn between(ahead: [Axle], behind: [Axle], point: Int, span: Int, x: Int) -> Int {
-  parabola(weight(ahead) + weight(behind), -moment(ahead, point), moment(behind, point), span, x)
+spec fn Spot.is_on(self, span: Int) -> Bool { @parts >= 1 and 0 <= @section <= span * @parts }
+
+proof fn never_lifts(axles: [Axle], span: Int, spot: Spot) {
+  require spot.is_on(span)
+  claim bending_at(axles, span, spot) >= 0
+
+  if axles.last() is some(axle) {
+    never_lifts(axles[..axles.size - 1], span, spot)
+    prove influence(span * spot.parts, spot.section, spot.place_of(axle)) >= 0
+  }
 }
 
-// How fast that changes as the point moves back.
-spec fn drift(ahead: [Axle], behind: [Axle], span: Int, x: Int) -> Int {
-  weight(behind) * (span - x) - weight(ahead) * x
+proof fn off_the_span(axles: [Axle], span: Int, spot: Spot) {
+  require every axle in axles { not 0 <= spot.place_of(axle) <= span * spot.parts }
+  claim bending_at(axles, span, spot) == 0
+
+  if axles.size > 0 { off_the_span(axles[..axles.size - 1], span, spot) }
 }
 
-proof fn slide(ahead: [Axle], behind: [Axle], from: Int, to: Int, span: Int, x: Int) {
-  require (from <= to and drift(ahead, behind, span, x) >= 0)
-    or (to <= from and drift(ahead, behind, span, x) <= 0)
-  claim between(ahead, behind, from, span, x) <= between(ahead, behind, to, span, x)
+// The parabola counts an axle that's off the span as lifting it, so it's never an overestimate.
+proof fn ahead_of_section(axles: [Axle], span: Int, spot: Spot) {
+  require spot.is_on(span) and every axle in axles { spot.place_of(axle) >= spot.section }
+  claim bending_at(axles, span, spot) >= between(axles, [], span, spot)
+  claim if every axle in axles { spot.place_of(axle) <= span * spot.parts } {
+    bending_at(axles, span, spot) == between(axles, [], span, spot)
+  }
 
-  moment_moves(ahead, from, to)
-  moment_moves(behind, from, to)
-  gain = (to - from) * drift(ahead, behind, span, x)
+  if axles.last() is some(axle) {
+    rest = axles[..axles.size - 1]
+    ahead_of_section(rest, span, spot)
+    line = spot.section * (span * spot.parts - spot.place_of(axle))
+    real = influence(span * spot.parts, spot.section, spot.place_of(axle))
+    prove real >= line and if spot.place_of(axle) <= span * spot.parts { real == line }
+    multiply(line, real, axle.kg)
+    prove bending_at(axles, span, spot) == bending_at(rest, span, spot) + axle.kg * real
+    prove between(axles, [], span, spot) == between(rest, [], span, spot) + axle.kg * line
+  }
+}
+
+proof fn behind_section(axles: [Axle], span: Int, spot: Spot) {
+  require spot.is_on(span) and every axle in axles { spot.place_of(axle) <= spot.section }
+  claim bending_at(axles, span, spot) >= between([], axles, span, spot)
+  claim if every axle in axles { spot.place_of(axle) >= 0 } {
+    bending_at(axles, span, spot) == between([], axles, span, spot)
+  }
+
+  if axles.last() is some(axle) {
+    rest = axles[..axles.size - 1]
+    behind_section(rest, span, spot)
+    line = spot.place_of(axle) * (span * spot.parts - spot.section)
+    real = influence(span * spot.parts, spot.section, spot.place_of(axle))
+    prove real >= line and if spot.place_of(axle) >= 0 { real == line }
+    multiply(line, real, axle.kg)
+    prove bending_at(axles, span, spot) == bending_at(rest, span, spot) + axle.kg * real
+    prove between([], axles, span, spot) == between([], rest, span, spot) + axle.kg * line
+  }
+}
+
+proof fn in_four_parts(axles: [Axle], first: Int, split: Int, end: Int, span: Int, spot: Spot) {
+  require 0 <= first <= split <= end <= axles.size
+  claim bending_at(axles, span, spot)
+    == bending_at(axles[..first], span, spot)
+      + bending_at(axles[first..split], span, spot)
+      + bending_at(axles[split..end], span, spot)
+      + bending_at(axles[end..], span, spot)
+  claim between(axles[first..split], axles[split..end], span, spot)
+    == between(axles[first..split], [], span, spot) + between([], axles[split..end], span, spot)
+}
+
+// How fast the bending changes as the truck rolls on.
+spec fn drift(ahead: [Axle], behind: [Axle], span: Int, spot: Spot) -> Int {
+  weight(behind) * (span * spot.parts - spot.section) - weight(ahead) * spot.section
+}
+
+proof fn slide(ahead: [Axle], behind: [Axle], span: Int, from: Spot, to: Spot) {
+  require to.parts == from.parts and to.section == from.section
+  require (from.lead <= to.lead and drift(ahead, behind, span, from) >= 0)
+    or (to.lead <= from.lead and drift(ahead, behind, span, from) <= 0)
+  claim between(ahead, behind, span, from) <= between(ahead, behind, span, to)
+
+  moment_moves(ahead, from.parts, from.lead - from.section, to.lead - to.section)
+  moment_moves(behind, from.parts, from.lead - from.section, to.lead - to.section)
+  gain = (to.lead - from.lead) * drift(ahead, behind, span, from)
   prove gain >= 0
 
-  // The bending changes in a straight line as the point moves.
-  prove between(ahead, behind, to, span, x) == between(ahead, behind, from, span, x) + gain
+  // The bending changes in a straight line as the truck rolls.
+  prove between(ahead, behind, span, to) == between(ahead, behind, span, from) + gain
 }
 
 // With an axle on the section, the bending is a point on that run's parabola.
@@ -144,48 +241,71 @@ proof fn under_pivot(
   end: Int,
   pivot: Int,
   span: Int,
-  x: Int,
-  nm: Int,
+  spot: Spot,
 ) {
   require 0 <= first <= pivot < end <= axles.size and pivot <= split <= pivot + 1
-  require span > 0 and run_peak(axles, first, pivot, end - 1, span) <= nm
-  claim between(axles[first..split], axles[split..end], axles[pivot].offset_mm, span, x)
-      * newton_metres
-    <= nm * span * kilogram_mm
+  require spot.place_of(axles[pivot]) == spot.section
 
-  point = axles[pivot].offset_mm
-  kg = weight(axles[first..end])
-  ahead = -moment(axles[first..pivot + 1], point)
-  behind = moment(axles[pivot..end], point)
-  prove ahead == -moment(axles[first..split], point)
-  peak_is_highest(kg, ahead, behind, span, x, nm)
+  spec point = axles[pivot].offset_mm
+  claim between(axles[first..split], axles[split..end], span, spot) == fine_parabola(
+    weight(axles[first..end]),
+    -moment(axles[first..pivot + 1], point),
+    moment(axles[pivot..end], point),
+    span,
+    spot.parts,
+    spot.section,
+  )
+
+  prove moment(axles[first..pivot + 1], point) == moment(axles[first..split], point)
+  prove moment(axles[pivot..end], point) == moment(axles[split..end], point)
+  prove weight(axles[first..end]) == weight(axles[first..split]) + weight(axles[split..end])
+  moment_scales(axles[first..split], spot.parts, point)
+  moment_scales(axles[split..end], spot.parts, point)
 }
 
-proof fn peaks_cover(axles: [Axle], span: Int, nm: Int, x: Int, lead: Int) {
-  require is_in_order(axles) and span > 0 and nm >= 0 and 0 <= x <= span
+proof fn peaks_cover(axles: [Axle], span: Int, nm: Int, spot: Spot) {
+  require is_in_order(axles) and span > 0 and nm >= 0 and spot.is_on(span)
   require every pivot in 0..axles.size { covers_runs(axles, pivot, 0, span, nm) }
-  claim bending_at(axles, span, x, lead) * newton_metres <= nm * span * kilogram_mm
+  claim not bends_beyond(axles, span, spot, nm)
 
   // The axles on the span are first..end, and those before `split` have passed the section.
-  first = count_ahead(axles, lead - span)
-  split = count_ahead(axles, lead - x)
-  end = count_ahead(axles, lead + 1)
+  first = count_ahead(axles, spot.parts, spot.lead - span * spot.parts)
+  split = count_ahead(axles, spot.parts, spot.lead - spot.section)
+  end = count_ahead(axles, spot.parts, spot.lead + 1)
+  prove first <= split <= end
   (ahead, behind) = (axles[first..split], axles[split..end])
-  prove bending_at(axles, span, x, lead) == between(ahead, behind, lead - x, span, x) by {
-    off_the_span(axles[..first], span, x, lead)
-    ahead_of_section(ahead, span, x, lead)
-    behind_section(behind, span, x, lead)
-    off_the_span(axles[end..], span, x, lead)
+  prove bending_at(axles, span, spot) == between(ahead, behind, span, spot) by {
+    in_four_parts(axles, first, split, end, span, spot)
+    off_the_span(axles[..first], span, spot)
+    ahead_of_section(ahead, span, spot)
+    behind_section(behind, span, spot)
+    off_the_span(axles[end..], span, spot)
   }
 
   if first < end {
     // Roll the truck whichever way bends the section more, until an axle is on it.
-    is_back = split == first or (split < end and drift(ahead, behind, span, x) >= 0)
-    pivot = if is_back { split } else { split - 1 }
+    is_onward = split == first or (split < end and drift(ahead, behind, span, spot) >= 0)
+    pivot = if is_onward { split } else { split - 1 }
+    point = axles[pivot].offset_mm
+    rolled = Spot { ..spot, lead: spot.section + point * spot.parts }
     prove weight(ahead) >= 0 and weight(behind) >= 0
-    slide(ahead, behind, lead - x, axles[pivot].offset_mm, span, x)
+    slide(ahead, behind, span, spot, rolled)
+    multiply(span + 1, axles[end - 1].offset_mm - axles[first].offset_mm, spot.parts)
     prove fits(axles, first, end - 1, span)
-    under_pivot(axles, first, split, end, pivot, span, x, nm)
+    prove run_peak(axles, first, pivot, end - 1, span) <= nm
+    under_pivot(axles, first, split, end, pivot, span, rolled)
+    peak_is_highest(
+      weight(axles[first..end]),
+      -moment(axles[first..pivot + 1], point),
+      moment(axles[pivot..end], point),
+      span,
+      spot.parts,
+      spot.section,
+      nm,
+    )
+  } else {
+    prove bending_at(axles, span, spot) == 0
+    prove nm * span * spot.parts * spot.parts >= 0
   }
 }
 
@@ -195,11 +315,129 @@ proof fn peaks_cover_every_position(axles: [Axle], span: Int, nm: Int) {
   require every pivot in 0..axles.size { covers_runs(axles, pivot, 0, span, nm) }
   claim never_bends_beyond(axles, span, nm)
 
-  prove every lead: Int {
-    every x in 0..=span {
-      bending_at(axles, span, x, lead) * newton_metres <= nm * span * kilogram_mm
-    }
-  } by {
-    peaks_cover(axles, span, nm, x, lead)
+  prove every spot: Spot { not bends_beyond(axles, span, spot, nm) } by {
+    if spot.is_on(span) { peaks_cover(axles, span, nm, spot) }
+  }
+}
+
+proof fn one_axle_bends(kg: Int, span: Int) {
+  require kg > 0 and span > 0
+  claim peak(kg, 0, 0, span) > 0
+
+  prove (kg * span) * (kg * span) > 0
+}
+
+// The parabola's top is at slope / 2·kg, and less than 1 N·m below the rounded peak.
+proof fn top_is_near_peak(kg: Int, ahead: Int, behind: Int, span: Int) {
+  require kg > 0 and span > 0
+  claim fine_parabola(kg, ahead, behind, span, 2 * kg, kg * span - ahead + behind) * newton_metres
+    > (peak(kg, ahead, behind, span) - 1) * span * (2 * kg) * (2 * kg) * kilogram_mm
+
+  slope = kg * span - ahead + behind
+  top = slope * slope - 4 * kg * span * behind
+  prove fine_parabola(kg, ahead, behind, span, 2 * kg, slope) == kg * top
+  below = (peak(kg, ahead, behind, span) - 1) * (4 * kg * span * kilogram_mm)
+  prove below < top * newton_metres
+  multiply(below + 1, top * newton_metres, kg)
+}
+
+proof fn moment_is_bounded(axles: [Axle], point: Int, low: Int, high: Int) {
+  require every axle in axles { low <= axle.offset_mm - point <= high }
+  claim low * weight(axles) <= moment(axles, point) <= high * weight(axles)
+
+  if axles.last() is some(axle) {
+    moment_is_bounded(axles[..axles.size - 1], point, low, high)
+    multiply(low, axle.offset_mm - point, axle.kg)
+    multiply(axle.offset_mm - point, high, axle.kg)
+  }
+}
+
+// With the pivot on the section, the whole truck bends it at least as much as one run's parabola.
+proof fn run_underestimates(
+  axles: [Axle],
+  first: Int,
+  pivot: Int,
+  end: Int,
+  span: Int,
+  spot: Spot,
+) {
+  require is_in_order(axles) and 0 <= first <= pivot < end <= axles.size
+  require spot.is_on(span) and spot.place_of(axles[pivot]) == spot.section
+  claim bending_at(axles, span, spot) >= between(axles[first..pivot], axles[pivot..end], span, spot)
+
+  in_four_parts(axles, first, pivot, end, span, spot)
+  never_lifts(axles[..first], span, spot)
+  prove every i in first..pivot { spot.place_of(axles[i]) >= spot.section } by {
+    multiply(axles[i].offset_mm, axles[pivot].offset_mm, spot.parts)
+  }
+
+  ahead_of_section(axles[first..pivot], span, spot)
+  prove every i in pivot..end { spot.place_of(axles[i]) <= spot.section } by {
+    multiply(axles[pivot].offset_mm, axles[i].offset_mm, spot.parts)
+  }
+
+  behind_section(axles[pivot..end], span, spot)
+  never_lifts(axles[end..], span, spot)
+}
+
+proof fn peak_is_reached(axles: [Axle], first: Int, pivot: Int, last: Int, span: Int, run: Run) {
+  require is_in_order(axles) and span > 0
+  require fits(axles, first, last, span) and first <= pivot <= last
+  require run.kg == weight(axles[first..last + 1])
+  require run.ahead_kg_mm == -moment(axles[first..pivot + 1], axles[pivot].offset_mm)
+  require run.behind_kg_mm == moment(axles[pivot..last + 1], axles[pivot].offset_mm)
+  claim run.is_reached(axles, pivot, span)
+
+  point = axles[pivot].offset_mm
+  section = run.kg * span - run.ahead_kg_mm + run.behind_kg_mm
+  spot = Spot { parts: 2 * run.kg, section, lead: section + point * (2 * run.kg) }
+  prove run.kg > 0
+  prove spot.is_on(span) by {
+    moment_is_bounded(axles[first..pivot + 1], point, -span, 0)
+    moment_is_bounded(axles[pivot..last + 1], point, 0, span)
+    prove weight(axles[first..pivot + 1]) <= run.kg and weight(axles[pivot..last + 1]) <= run.kg
+    multiply(weight(axles[first..pivot + 1]), run.kg, span)
+    multiply(weight(axles[pivot..last + 1]), run.kg, span)
+  }
+
+  prove spot.is_under(axles[pivot], run.exact_peak_at(span))
+  prove bends_beyond(axles, span, spot, run.exact_peak(span) - 1) by {
+    run_underestimates(axles, first, pivot, last + 1, span, spot)
+    under_pivot(axles, first, pivot, last + 1, pivot, span, spot)
+    top_is_near_peak(run.kg, run.ahead_kg_mm, run.behind_kg_mm, span)
+  }
+}
+
+proof fn beyond_lower_limit(axles: [Axle], span: Int, spot: Spot, low: Int, high: Int) {
+  require span > 0 and low <= high
+  claim if bends_beyond(axles, span, spot, high) { bends_beyond(axles, span, spot, low) }
+
+  prove if spot.parts >= 1 { span * spot.parts * spot.parts >= 0 }
+
+  multiply(low, high, span * spot.parts * spot.parts)
+}
+
+proof fn higher_limit_holds(axles: [Axle], span: Int, nm: Int, limit: Int) {
+  require span > 0 and nm <= limit and never_bends_beyond(axles, span, nm)
+  claim never_bends_beyond(axles, span, limit)
+
+  prove every spot: Spot { not bends_beyond(axles, span, spot, limit) } by {
+    beyond_lower_limit(axles, span, spot, nm, limit)
+  }
+}
+
+proof fn only_higher_limits_hold(
+  axles: [Axle],
+  span: Int,
+  axle: Axle,
+  mm: Int,
+  nm: Int,
+  limit: Int,
+) {
+  require span > 0 and reaches(axles, span, axle, mm, nm)
+  claim if limit < nm { not never_bends_beyond(axles, span, limit) }
+
+  if limit < nm and never_bends_beyond(axles, span, limit) {
+    higher_limit_holds(axles, span, limit, nm - 1)
   }
 }
