@@ -1,6 +1,6 @@
 // Bridges, their engineers' limits, and the verdict on a truck.
 import ./bending { WorstPosition, never_bends_beyond, worst_position }
-import ./trucks { Axles }
+import ./trucks { Axle, Axles }
 import ./units { Kilograms, KilonewtonMetres, Length }
 
 // The most that one truck may ask of a span. A truck that's exactly at a limit meets it.
@@ -45,9 +45,11 @@ fn are_swapped(normal: Limits?, alone: Limits?) -> Bool {
   low.bending_knm > high.bending_knm or low.axle_kg > high.axle_kg or low.width_m > high.width_m
 }
 
-pub spec fn is_within(limits: Limits?, axles: Axles, width_m: Length, span_m: Length) -> Bool {
+// Wherever the truck is on its way across, it keeps to all three limits. This is stated by statics
+// alone, so it doesn't depend on how the worst position is found.
+pub spec fn is_within(limits: Limits?, axles: [Axle], width_m: Length, span_m: Length) -> Bool {
   limits is some(most)
-    and worst_position(axles, span_m).bending_knm <= most.bending_knm
+    and never_bends_beyond(axles, span_m.units, most.bending_knm.units)
     and axles.all(axle => axle.kg <= most.axle_kg)
     and width_m <= most.width_m
 }
@@ -75,8 +77,10 @@ pub fn Bridge.judge(self, axles: Axles, width_m: Length) -> Crossing {
   claim if result.verdict == :cross_normally { is_never_overbent(@rating?.normal, axles, @span_m) }
   claim if result.verdict == :cross_alone { is_never_overbent(@rating?.alone, axles, @span_m) }
 
-  // The position that's reported is the one that was judged.
+  // The figures that are reported are the ones that were judged.
   claim result.strain.worst == worst_position(axles, @span_m)
+  claim result.strain.heaviest_axle_kg == heaviest_kg(axles)
+  claim result.strain.width_m == width_m
 
   heaviest_axle_kg = heaviest_kg(axles)
   strain = Strain { worst: worst_position(axles, @span_m), heaviest_axle_kg, width_m }
