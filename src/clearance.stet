@@ -39,9 +39,31 @@ pub fn assess(truck: Truck, route: Route, search_steps: Size = default_search_st
     every advice in result.advice { advice.is_sound(truck, route) }
   }
 
+  // There is advice for each better verdict, the nearest first, and for no other.
+  claim if succeeds {
+    result.advice.map(advice => advice.goal) == match result.trip.verdict {
+      :cross_normally => []
+      :cross_alone => [:cross_normally]
+      :do_not_cross => [:cross_alone, :cross_normally]
+    }
+  }
+
+  // The kilograms to remove are the difference between the two trucks' weights.
+  claim if succeeds {
+    every advice in result.advice {
+      if advice.unloading is some(offer) {
+        if offer.removed_kg() returns kg { kg == truck.burden().kg - offer.lighter.burden().kg }
+      }
+    }
+  }
+
   trip = judge_trip(truck, route) else fail WouldTip {}
   var advice = List<Advice>()
-  for goal in [Verdict.cross_alone, Verdict.cross_normally] {
+  goals = [Verdict.cross_alone, Verdict.cross_normally]
+  for at, goal in goals {
+    invariant advice.map(each => each.goal)
+      == goals[..at].filter(each => not trip.verdict.meets(each))
+
     if not trip.verdict.meets(goal) { advice.push(advise(truck, route, goal, search_steps)) }
   }
 
@@ -55,7 +77,7 @@ pub spec fn Advice.is_sound(self, truck: Truck, route: Route) -> Bool {
 }
 
 fn advise(truck: Truck, route: Route, goal: Verdict, search_steps: Size) -> Advice {
-  claim result.is_sound(truck, route)
+  claim result.goal == goal and result.is_sound(truck, route)
 
   proposal = search.propose(truck, route, goal, search_steps)
   var advice = Advice { goal, unloading: none, is_search_complete: proposal.is_complete }

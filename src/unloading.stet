@@ -40,8 +40,24 @@ pub fn check_unloading(truck: Truck, removed: [Int], route: Route) -> Unloading?
 }
 
 pub fn Unloading.removed_kg(self) -> Int {
+  // It's the difference between the two trucks' weights.
+  claim every truck: Truck {
+    if @comes_from(truck) { result == truck.burden().kg - @lighter.burden().kg }
+  }
+
   var kg = 0
-  for at, item in @lighter.cargo { kg += @removed[at] * item.each_kg }
+  for at, item in @lighter.cargo {
+    invariant every truck: Truck {
+      if @comes_from(truck) {
+        kg
+          == truck.cargo[..at].sum(each => each.count * each.each_kg)
+            - @lighter.cargo[..at].sum(each => each.count * each.each_kg)
+      }
+    }
+
+    kg += @removed[at] * item.each_kg
+  }
+
   kg
 }
 
