@@ -54,6 +54,13 @@ pub spec fn is_within(limits: Limits?, axles: [Axle], width_m: Length, span_m: L
     and width_m <= most.width_m
 }
 
+// The engineer's limits allow a crossing that's at least as good as `goal`.
+pub spec fn Bridge.allows(self, axles: [Axle], width_m: Length, goal: Verdict) -> Bool {
+  goal == :do_not_cross
+    or is_within(@rating?.normal, axles, width_m, @span_m)
+    or (goal == :cross_alone and is_within(@rating?.alone, axles, width_m, @span_m))
+}
+
 // Wherever the truck is on its way across, the span bends no more than these limits allow.
 spec fn is_never_overbent(limits: Limits?, axles: Axles, span_m: Length) -> Bool {
   limits is some(most) and never_bends_beyond(axles, span_m.units, most.bending_knm.units)

@@ -197,6 +197,34 @@ pub spec fn Truck.burden(self) -> Burden {
   }
 }
 
+pub spec fn Burden.plus(self, item: Cargo, count: Int) -> Burden {
+  Burden { kg: @kg + count * item.each_kg, kg_mm: @kg_mm + count * item.each_kg * item.at_m.units }
+}
+
+// For each item, this takes off some of the pieces that are there, or none.
+pub spec fn Truck.can_lose(self, removed: [Int]) -> Bool {
+  removed.size == @cargo.size and every at, item in @cargo { 0 <= removed[at] <= item.count }
+}
+
+pub spec fn Truck.burden_without(self, removed: [Int]) -> Burden {
+  opaque
+  burden_left(@cargo, removed, range_list(0, @cargo.size))
+}
+
+// What is left of the items that have these indexes.
+pub spec fn burden_left(cargo: [Cargo], removed: [Int], indexes: [Int]) -> Burden {
+  Burden {
+    kg: indexes.sum(at => item_left(cargo, removed, at).kg),
+    kg_mm: indexes.sum(at => item_left(cargo, removed, at).kg_mm),
+  }
+}
+
+pub spec fn item_left(cargo: [Cargo], removed: [Int], at: Int) -> Burden {
+  nothing = Burden { kg: 0, kg_mm: 0 }
+  if not 0 <= at < min(cargo.size, removed.size) { return nothing }
+  nothing.plus(cargo[at], cargo[at].count - removed[at])
+}
+
 // These are the truck's axles, each in its place and with its part of the burden.
 pub spec fn Truck.rests_on(self, axles: [Axle], burden: Burden) -> Bool {
   axles.size == @empty_axle_kg.size and every at, axle in axles {

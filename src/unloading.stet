@@ -1,6 +1,7 @@
 // The check that a suggestion has to pass. Only this module can make an Unloading.
-import ./routes { Route, Trip, judge_trip }
-import ./trucks { Cargo, Truck }
+import ./bridges { Verdict }
+import ./routes { Route, Trip, judge_trip, may_carry }
+import ./trucks { Axles, Cargo, Truck, burden_left, same_chassis_same_loads }
 
 // Cargo to remove, after which a truck may cross every bridge on a route.
 pub type Unloading {
@@ -26,6 +27,11 @@ pub spec fn Unloading.clears(self, route: Route) -> Bool {
   @trip.is_of(@lighter, route) and @trip.verdict != :do_not_cross
 }
 
+// These pieces are on the truck, and without them the limits allow the goal on every bridge.
+pub spec fn is_enough(truck: Truck, removed: [Int], route: Route, goal: Verdict) -> Bool {
+  truck.can_lose(removed) and may_carry(truck, truck.burden_without(removed), route, goal)
+}
+
 // Works out the lighter truck's axle loads afresh, and rolls it over every bridge. That includes
 // those that it could already cross, since removing overhanging cargo makes the far axles heavier.
 pub fn check_unloading(truck: Truck, removed: [Int], route: Route) -> Unloading? {
@@ -33,7 +39,18 @@ pub fn check_unloading(truck: Truck, removed: [Int], route: Route) -> Unloading?
     offer.removed == removed and offer.comes_from(truck) and offer.clears(route)
   }
 
+  claim if result is some(offer) { offer.lighter.burden() == truck.burden_without(removed) }
+
+  // It passes every removal that is enough, and no other.
+  claim every goal: Verdict {
+    if goal != :do_not_cross {
+      (result is some(offer) and offer.trip.verdict.meets(goal))
+        == is_enough(truck, removed, route, goal)
+    }
+  }
+
   lighter = Truck { ..truck, cargo: try cargo_left(truck.cargo, removed) }
+  proof lighter_truck_is_alike(truck, removed, lighter, route)
   trip = try judge_trip(lighter, route)
   if trip.verdict == :do_not_cross { return none }
   Unloading { removed, lighter, trip }
@@ -66,6 +83,8 @@ fn cargo_left(cargo: [Cargo], removed: [Int]) -> List<Cargo>? {
     removed.size == cargo.size
       and left.size == cargo.size
       and every at, item in cargo { is_reduced(item, removed[at], left[at]) }
+  } else {
+    removed.size != cargo.size or any at, item in cargo { not 0 <= removed[at] <= item.count }
   }
 
   if removed.size != cargo.size { return none }
@@ -76,4 +95,35 @@ fn cargo_left(cargo: [Cargo], removed: [Int]) -> List<Cargo>? {
   }
 
   left
+}
+
+proof fn lighter_truck_is_alike(truck: Truck, removed: [Int], lighter: Truck, route: Route) {
+  require lighter.has_chassis_of(truck)
+  require removed.size == truck.cargo.size and lighter.cargo.size == truck.cargo.size
+  require every at, item in truck.cargo { is_reduced(item, removed[at], lighter.cargo[at]) }
+  claim lighter.burden() == truck.burden_without(removed)
+  claim every goal: Verdict {
+    may_carry(lighter, lighter.burden(), route, goal)
+      == may_carry(truck, lighter.burden(), route, goal)
+  }
+
+  sums_match(truck.cargo, removed, lighter.cargo, truck.cargo.size)
+  prove every axles: Axles {
+    lighter.rests_on(axles, lighter.burden()) == truck.rests_on(axles, lighter.burden())
+  } by {
+    same_chassis_same_loads(truck, lighter, axles, lighter.burden())
+  }
+}
+
+proof fn sums_match(cargo: [Cargo], removed: [Int], left: [Cargo], end: Int) {
+  require 0 <= end <= cargo.size and removed.size == cargo.size and left.size == cargo.size
+  require every at, item in cargo { is_reduced(item, removed[at], left[at]) }
+
+  spec burden = burden_left(cargo, removed, range_list(0, end))
+  claim burden.kg == left[..end].sum(item => item.count * item.each_kg)
+  claim burden.kg_mm == left[..end].sum(item => item.count * item.each_kg * item.at_m.units)
+
+  decreases end
+
+  if end > 0 { sums_match(cargo, removed, left, end - 1) }
 }

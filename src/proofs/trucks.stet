@@ -91,3 +91,12 @@ proof fn loads_are_fair(truck: Truck, axles: [Axle]) {
   parts_are_even(burden.kg - rear_kg, front.size)
   parts_are_even(rear_kg, rear.size)
 }
+
+pub proof fn same_chassis_same_loads(truck: Truck, other: Truck, axles: [Axle], burden: Burden) {
+  require other.has_chassis_of(truck)
+  claim other.rests_on(axles, burden) == truck.rests_on(axles, burden)
+
+  prove other.places_mm() == truck.places_mm()
+  prove other.lever() == truck.lever()
+  prove every at in 0..axles.size { other.load_kg(burden, at) == truck.load_kg(burden, at) }
+}
