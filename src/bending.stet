@@ -70,6 +70,13 @@ pub spec fn reaches(axles: [Axle], span: Int, axle: Axle, mm: Int, nm: Int) -> B
   }
 }
 
+// The same axles in the same places, with no more weight on any.
+pub spec fn is_no_heavier(light: [Axle], heavy: [Axle]) -> Bool {
+  light.size == heavy.size and every at, axle in light {
+    axle.offset_mm == heavy[at].offset_mm and axle.kg <= heavy[at].kg
+  }
+}
+
 pub fn worst_position(axles: Axles, span_m: Length) -> WorstPosition {
   // No position of the truck bends the span more than the worst that's reported.
   claim never_bends_beyond(axles, span_m.units, result.bending_knm.units)

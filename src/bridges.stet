@@ -1,5 +1,7 @@
 // Bridges, their engineers' limits, and the verdict on a truck.
-import ./bending { WorstPosition, never_bends_beyond, worst_position }
+import ./bending {
+  WorstPosition, is_no_heavier, lighter_bends_less, never_bends_beyond, worst_position,
+}
 import ./trucks { Axle, Axles }
 import ./units { Kilograms, KilonewtonMetres, Length }
 
@@ -119,5 +121,25 @@ pub fn Limits.is_exceeded(self, limit: Limit, strain: Strain) -> Bool {
     :bending => strain.worst.bending_knm > @bending_knm
     :axle => strain.heaviest_axle_kg > @axle_kg
     :width => strain.width_m > @width_m
+  }
+}
+
+// Taking weight off its axles never gets a truck a worse verdict.
+pub proof fn lighter_is_allowed(
+  bridge: Bridge,
+  light: [Axle],
+  heavy: [Axle],
+  width_m: Length,
+  goal: Verdict,
+) {
+  require is_no_heavier(light, heavy)
+  claim if bridge.allows(heavy, width_m, goal) { bridge.allows(light, width_m, goal) }
+
+  if bridge.rating?.normal is some(most) {
+    lighter_bends_less(light, heavy, bridge.span_m.units, most.bending_knm.units)
+  }
+
+  if bridge.rating?.alone is some(most) {
+    lighter_bends_less(light, heavy, bridge.span_m.units, most.bending_knm.units)
   }
 }

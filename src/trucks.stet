@@ -94,6 +94,10 @@ pub fn Truck.axles_under(self, payload: Payload) -> Axles? {
     @tips_under(payload.burden()) or @empty_axle_kg.sum() + payload.kg > max_kg
   }
 
+  claim if result is none {
+    every axles: Axles { not @rests_on(axles, payload.burden()) }
+  }
+
   offsets = @offsets_mm()
   rear_kg = rear_share(payload, offsets[..@front_axles], offsets[@front_axles..])
   shares = split_evenly(payload.kg - rear_kg, @front_axles)
@@ -127,8 +131,11 @@ pub fn Truck.axles_under(self, payload: Payload) -> Axles? {
 
 // Whether the item is outside the two groups' centres, where it lightens the far group.
 pub fn Truck.is_overhanging(self, item: Cargo) -> Bool {
+  claim if not result { @is_between_groups(item) }
+
   offsets = @offsets_mm()
   (front, rear) = (offsets[..@front_axles], offsets[@front_axles..])
+  proof is_between_centres(self, item, front, rear)
   item.at_m.units * front.size < front.sum() or item.at_m.units * rear.size > rear.sum()
 }
 
@@ -257,6 +264,10 @@ pub spec fn Truck.is_shared_evenly(self, axles: [Axle]) -> Bool {
       }
     }
   }
+}
+
+pub spec fn Truck.is_between_groups(self, item: Cargo) -> Bool {
+  @lever().front <= item.at_m.units * @lever().parts <= @lever().rear
 }
 
 // How far an axle is behind the first.

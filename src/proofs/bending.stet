@@ -441,3 +441,31 @@ proof fn only_higher_limits_hold(
     higher_limit_holds(axles, span, limit, nm - 1)
   }
 }
+
+proof fn lighter_bends_spot_less(light: [Axle], heavy: [Axle], span: Int, spot: Spot) {
+  require is_no_heavier(light, heavy) and spot.is_on(span)
+  claim bending_at(light, span, spot) <= bending_at(heavy, span, spot)
+
+  if light.size > 0 {
+    last = light.size - 1
+    lighter_bends_spot_less(light[..last], heavy[..last], span, spot)
+    share = influence(span * spot.parts, spot.section, spot.place_of(light[last]))
+    prove share >= 0
+    multiply(light[last].kg, heavy[last].kg, share)
+    prove bending_at(light, span, spot)
+      == bending_at(light[..last], span, spot) + light[last].kg * share
+    prove bending_at(heavy, span, spot)
+      == bending_at(heavy[..last], span, spot) + heavy[last].kg * share
+  }
+}
+
+pub proof fn lighter_bends_less(light: [Axle], heavy: [Axle], span: Int, nm: Int) {
+  require is_no_heavier(light, heavy)
+  claim if never_bends_beyond(heavy, span, nm) { never_bends_beyond(light, span, nm) }
+
+  prove every spot: Spot {
+    if bends_beyond(light, span, spot, nm) { bends_beyond(heavy, span, spot, nm) }
+  } by {
+    lighter_bends_spot_less(light, heavy, span, spot)
+  }
+}

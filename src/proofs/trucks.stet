@@ -100,3 +100,77 @@ pub proof fn same_chassis_same_loads(truck: Truck, other: Truck, axles: [Axle], 
   prove other.lever() == truck.lever()
   prove every at in 0..axles.size { other.load_kg(burden, at) == truck.load_kg(burden, at) }
 }
+
+proof fn is_between_centres(truck: Truck, item: Cargo, front: [Int], rear: [Int]) {
+  require front == truck.places_mm()[..truck.front_axles]
+  require rear == truck.places_mm()[truck.front_axles..]
+
+  spec mm = item.at_m.units
+  claim if mm * front.size >= front.sum() and mm * rear.size <= rear.sum() {
+    truck.is_between_groups(item)
+  }
+
+  prove truck.lever() == lever_between(front, rear)
+  prove if mm * front.size >= front.sum() { mm * front.size * rear.size >= front.sum() * rear.size }
+  prove if mm * rear.size <= rear.sum() { mm * rear.size * front.size <= rear.sum() * front.size }
+}
+
+proof fn quotient_rises(low: Int, high: Int, divisor: Int) {
+  require low <= high and divisor > 0
+  claim low.floor_div(divisor) <= high.floor_div(divisor)
+}
+
+// Even after rounding, neither group loses weight when some is added between them.
+proof fn both_groups_gain(lever: Lever, burden: Burden, more: Burden, kg: Int, mm: Int) {
+  require lever.front < lever.rear and lever.front <= mm * lever.parts <= lever.rear
+  require kg >= 0 and more.kg == burden.kg + kg and more.kg_mm == burden.kg_mm + kg * mm
+  claim 0 <= lever.rear_kg(more) - lever.rear_kg(burden) <= kg
+
+  wheelbase = lever.rear - lever.front
+  before = 2 * (burden.kg_mm * lever.parts - lever.front * burden.kg) + wheelbase
+  after = 2 * (more.kg_mm * lever.parts - lever.front * more.kg) + wheelbase
+  arm = mm * lever.parts - lever.front
+  prove after == before + 2 * (kg * arm)
+  prove 0 <= kg * arm <= kg * wheelbase
+  quotient_rises(before, after, 2 * wheelbase)
+  quotient_rises(after, before + kg * (2 * wheelbase), 2 * wheelbase)
+  prove (before + kg * (2 * wheelbase)).floor_div(2 * wheelbase)
+    == before.floor_div(2 * wheelbase) + kg
+}
+
+// Cargo between the two groups never lightens an axle.
+pub proof fn no_axle_is_lightened(truck: Truck, burden: Burden, item: Cargo, count: Int) {
+  require truck.is_between_groups(item) and count >= 0
+  claim every at in 0..truck.empty_axle_kg.size {
+    truck.load_kg(burden, at) <= truck.load_kg(burden.plus(item, count), at)
+  } by {
+    parts_rise(
+      burden.kg - truck.lever().rear_kg(burden),
+      burden.plus(item, count).kg - truck.lever().rear_kg(burden.plus(item, count)),
+      truck.front_axles,
+      at,
+    )
+    parts_rise(
+      truck.lever().rear_kg(burden),
+      truck.lever().rear_kg(burden.plus(item, count)),
+      truck.empty_axle_kg.size - truck.front_axles,
+      at - truck.front_axles,
+    )
+  }
+
+  groups_are_apart(truck)
+  both_groups_gain(
+    truck.lever(),
+    burden,
+    burden.plus(item, count),
+    count * item.each_kg,
+    item.at_m.units,
+  )
+}
+
+proof fn parts_rise(low: Int, high: Int, count: Int, at: Int) {
+  require low <= high and count >= 1
+  claim even_part(low, count, at) <= even_part(high, count, at)
+
+  quotient_rises(low + at, high + at, count)
+}
