@@ -3,7 +3,7 @@ import ./bridges { Verdict }
 import ./routes { Route, Trip, judge_trip }
 import ./search
 import ./trucks { Truck }
-import ./unloading { Unloading, check_unloading }
+import ./unloading { Unloading, check_unloading, is_enough }
 
 pub const default_search_steps = 1_000_000
 
@@ -57,6 +57,11 @@ pub fn assess(truck: Truck, route: Route, search_steps: Size = default_search_st
     }
   }
 
+  // Unless the search ran out of steps, no unloading is missed, and the one offered is the least.
+  claim if succeeds {
+    every advice in result.advice { advice.is_best(truck, route) }
+  }
+
   trip = judge_trip(truck, route) else fail WouldTip {}
   var advice = List<Advice>()
   goals = [Verdict.cross_alone, Verdict.cross_normally]
@@ -76,8 +81,16 @@ pub spec fn Advice.is_sound(self, truck: Truck, route: Route) -> Bool {
   }
 }
 
+pub spec fn Advice.is_best(self, truck: Truck, route: Route) -> Bool {
+  every rival: List<Int> {
+    if @is_search_complete and is_enough(truck, rival, route, @goal) {
+      @unloading is some(offer) and offer.lighter.burden().kg >= truck.burden_without(rival).kg
+    }
+  }
+}
+
 fn advise(truck: Truck, route: Route, goal: Verdict, search_steps: Size) -> Advice {
-  claim result.goal == goal and result.is_sound(truck, route)
+  claim result.goal == goal and result.is_sound(truck, route) and result.is_best(truck, route)
 
   proposal = search.propose(truck, route, goal, search_steps)
   var advice = Advice { goal, unloading: none, is_search_complete: proposal.is_complete }

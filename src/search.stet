@@ -1,8 +1,13 @@
 // Looks for the heaviest part of a truck's cargo that gets a verdict on a route. It only proposes:
 // `check_unloading` decides what is offered.
-import ./bridges { Bridge, Verdict }
-import ./routes { Route, route_verdict }
-import ./trucks { Axles, Cargo, Payload, Truck }
+import ./bridges { Bridge, Verdict, lighter_is_allowed }
+import ./routes { Route, axles_decide, may_carry, route_allows, route_verdict }
+import ./trucks {
+  Axle, Axles, Burden, Cargo, Payload, Truck, burden_left, item_left, no_axle_is_lightened,
+}
+import ./unloading { is_enough }
+
+part proofs/search
 
 pub data Proposal {
   removed: List<Int>?,  // how many pieces, for each item of the cargo
@@ -18,14 +23,33 @@ type Search {
   // The bridges that have refused a load so far. Few ever do, and they're enough to prune by.
   obstacles: List<Bridge> = [],
 }
+  claim every bridge in @obstacles { @route.has(bridge) }
+  claim if @best_removed is some(removed) {
+    is_enough(@truck, removed, @route, @goal) and @best_kept_kg == @truck.burden_without(removed).kg
+  } else {
+    @best_kept_kg == -1
+  }
 
 // What is best left behind depends on which limit is in the way, so each of these is tried.
 type LoadingOrder = front_first | rear_first | middle_first | heaviest_first
 
 // This is a knapsack problem, so ruling out every better choice may take more than `max_steps`.
 pub fn propose(truck: Truck, route: Route, goal: Verdict, max_steps: Size) -> Proposal {
+  claim if result.removed is some(removed) { is_enough(truck, removed, route, goal) }
+
+  // A search that finishes has missed nothing.
+  claim if result.is_complete {
+    every rival: List<Int> {
+      if is_enough(truck, rival, route, goal) {
+        result.removed is some(removed)
+          and truck.burden_without(rival).kg <= truck.burden_without(removed).kg
+      }
+    }
+  }
+
   // No cargo needs trying if a weightless truck is refused, for its width or a missing rating.
   if not route_verdict(route, [], truck.width_m).meets(goal) {
+    proof no_weight_is_allowed(truck, route, goal)
     return Proposal { removed: none, is_complete: true }
   }
 
@@ -40,13 +64,23 @@ fn Search.reload(edit self, order: LoadingOrder) {
   cargo = @truck.cargo
   middle_mm = @truck.axle_spacings_m.sum(spacing => spacing.units) / 2
   var removed = List.filled(cargo.size, 0), payload = Payload {}
-  for at in indexes(cargo).sorted_by(at => order.rank(cargo[at], middle_mm)) {
+  ranked = indexes(cargo).sorted_by(at => order.rank(cargo[at], middle_mm))
+  spec items = in_order(cargo, ranked)
+  spec var path: [Int] = []
+  proof each_index_once(ranked, cargo.size)
+  for depth, at in ranked {
+    invariant path.size == depth and follows(cargo, ranked, removed, path)
+    invariant payload.burden() == loaded(items, path)
+
     item = cargo[at]
     kept = most_pieces(item, count => @fits(payload.plus(item, count)))
     removed[at] = item.count - kept
     payload = payload.plus(item, kept)
+    proof one_more_item(items, path, kept)
+    spec path = path + [kept]
   }
 
+  proof path_is_removal(@truck, ranked, removed, path)
   @consider(removed, payload)
 }
 
@@ -61,6 +95,8 @@ fn LoadingOrder.rank(self, item: Cargo, middle_mm: Int) -> Int {
 
 // A depth-first branch and bound, which loads one item at each level. Returns whether it finished.
 fn Search.try_every_choice(edit self, max_steps: Size) -> Bool {
+  claim if result { keeps_most(@aim(), @best_kept_kg) }
+
   cargo = @truck.cargo
   overhangs = cargo.map(item => @truck.is_overhanging(item))
 
@@ -70,8 +106,32 @@ fn Search.try_every_choice(edit self, max_steps: Size) -> Bool {
   var removed = List.filled(cargo.size, 0), payload = Payload {}, depth = 0
   var unsettled_kg = cargo.sum(item => item.count * item.each_kg)
   var is_descending = true
+  spec aim = @aim()
+  spec items = in_order(cargo, order)
+  spec var path: [Int] = []
+  proof each_index_once(order, cargo.size)
+  prove every later in 0..order.size {
+    every level in 0..later {
+      if not overhangs[order[level]] { not overhangs[order[later]] }
+    }
+  }
+
+  proof same_weight_in_order(cargo, order)
   for _ in 0..max_steps {
-    if is_descending and depth == cargo.size { @consider(removed, payload) }
+    invariant @aim() == aim
+    invariant path.size == depth and follows(cargo, order, removed, path)
+    invariant payload.burden() == loaded(items, path) and unsettled_kg == weight_from(items, depth)
+    invariant fuller_are_ruled_out(aim, items, path, @best_kept_kg)
+    invariant is_descending or is_ruled_out(aim, items, depth, loaded(items, path), @best_kept_kg)
+
+    if is_descending and depth == cargo.size {
+      spec best_kg = @best_kept_kg
+      proof path_is_removal(@truck, order, removed, path)
+      @consider(removed, payload)
+      proof fuller_stay_ruled_out(aim, items, path, best_kg, @best_kept_kg)
+    }
+
+    proof too_light(aim, items, depth, loaded(items, path), @best_kept_kg)
     if depth == cargo.size or payload.kg + unsettled_kg <= @best_kept_kg { is_descending = false }
     if is_descending {
       at = order[depth]
@@ -80,6 +140,12 @@ fn Search.try_every_choice(edit self, max_steps: Size) -> Bool {
         item,
         count => overhangs[at] or not @is_surely_overloaded(payload.plus(item, count)),
       )
+      prove kept == item.count
+        or (not overhangs[at] and is_hopeless(aim, loaded(items, path).plus(item, kept + 1)))
+      prove if not overhangs[at] { are_between_groups(aim, items, depth) }
+      proof descend(aim, items, path, kept, @best_kept_kg)
+      proof one_more_item(items, path, kept)
+      spec path = path + [kept]
       removed[at] = item.count - kept
       payload = payload.plus(item, kept)
       unsettled_kg -= item.count * item.each_kg
@@ -87,16 +153,23 @@ fn Search.try_every_choice(edit self, max_steps: Size) -> Bool {
       continue
     }
 
-    if depth == 0 { return true }
+    if depth == 0 {
+      proof all_are_ruled_out(aim, order, @best_kept_kg)
+      return true
+    }
 
     // Try the latest item with one piece fewer, or if that can't win, go back to the one before.
     at = order[depth - 1]
     item = cargo[at]
     if removed[at] < item.count and payload.kg - item.each_kg + unsettled_kg > @best_kept_kg {
+      proof step_aside(aim, items, path, @best_kept_kg)
+      spec path = path[..depth - 1] + [path[depth - 1] - 1]
       removed[at] += 1
       payload = payload.plus(item, -1)
       is_descending = true
     } else {
+      proof go_back(aim, items, path, @best_kept_kg)
+      spec path = path[..depth - 1]
       payload = payload.plus(item, removed[at] - item.count)
       unsettled_kg += item.count * item.each_kg
       depth -= 1
@@ -107,6 +180,10 @@ fn Search.try_every_choice(edit self, max_steps: Size) -> Bool {
 }
 
 fn Search.consider(edit self, removed: [Int], kept: Payload) {
+  proved require @truck.can_lose(removed) and kept.burden() == @truck.burden_without(removed)
+  claim @best_kept_kg >= old @best_kept_kg
+  claim kept.kg <= @best_kept_kg or not @aim().is_met(kept.burden())
+
   if kept.kg > @best_kept_kg and @fits(kept) {
     @best_removed = removed
     @best_kept_kg = kept.kg
@@ -115,7 +192,10 @@ fn Search.consider(edit self, removed: [Int], kept: Payload) {
 
 // Whether the truck stands on all its axles, and meets the goal on the whole route.
 fn Search.fits(edit self, payload: Payload) -> Bool {
+  claim result == @aim().is_met(payload.burden())
+
   axles = @truck.axles_under(payload) else return false
+  proof axles_decide(@truck, payload.burden(), axles, @route, @goal)
   if @obstacles.any(bridge => @is_refused(bridge, axles)) { return false }
   obstacle = @route.first_where(bridge => @is_refused(bridge, axles)) else return true
   @obstacles.push(obstacle)
@@ -124,16 +204,24 @@ fn Search.fits(edit self, payload: Payload) -> Bool {
 
 // A truck that tips doesn't count, since more cargo may set it down.
 fn Search.is_surely_overloaded(self, payload: Payload) -> Bool {
+  claim if result { is_hopeless(@aim(), payload.burden()) }
+
   axles = @truck.axles_under(payload) else return false
+  proof refused_is_hopeless(@aim(), payload.burden(), axles)
   @obstacles.any(bridge => @is_refused(bridge, axles))
 }
 
 fn Search.is_refused(self, bridge: Bridge, axles: Axles) -> Bool {
+  claim result == not bridge.allows(axles, @truck.width_m, @goal)
+
   not bridge.judge(axles, @truck.width_m).verdict.meets(@goal)
 }
 
 // Finds by halving the largest count that's accepted, or else 0.
 fn most_pieces(item: Cargo, accepts: fn(Int) -> Bool) -> Int {
+  claim 0 <= result <= item.count
+  claim result == item.count or not accepts(result + 1)
+
   if accepts(item.count) { return item.count }
   var low = 0, high: Int = item.count
   while high - low > 1 {
@@ -144,4 +232,8 @@ fn most_pieces(item: Cargo, accepts: fn(Int) -> Bool) -> Int {
   low
 }
 
-fn indexes(cargo: [Cargo]) -> List<Int> { List.filled_by(cargo.size, at => at) }
+fn indexes(cargo: [Cargo]) -> List<Int> {
+  claim result == range_list(0, cargo.size)
+
+  List.filled_by(cargo.size, at => at)
+}
