@@ -1,5 +1,6 @@
 // Trucks and bridges that several modules' tests share.
 import ./bridges { Bridge, Limits, Rating }
+import ./routes { Route }
 import ./trucks { Cargo, Truck }
 import ./units { Kilograms, KilonewtonMetres, Metres, Position }
 
@@ -60,4 +61,48 @@ pub fn TruckSketch.truck(self) -> Truck {
       at_m: Metres.units(Int(item.place) * 997 % bed_mm - 1000),
     }),
   }
+}
+
+// The same truck with stacks of up to 120 sacks, in place of a few heavy pieces.
+pub fn TruckSketch.with_stacks(self, stacks: [CargoSketch]) -> Truck {
+  truck = TruckSketch { ..self, cargo: stacks }.truck()
+  cargo = List.filled_by(stacks.size, at => Cargo {
+    ..truck.cargo[at],
+    count: 120 - Int(stacks[at].count) % 120,
+    each_kg: 50 - Int(stacks[at].weight) % 31,
+  })
+
+  Truck { ..truck, cargo }
+}
+
+// A bridge's limits are drawn near what a truck asks of it, so that any of them may be in the way.
+pub data BridgeSketch { span: u8, kind: u8, bending_cut: u8, axle_cut: u8, alone_margin: u8 }
+pub data RouteSketch { first: BridgeSketch, others: List<BridgeSketch> }
+
+pub fn RouteSketch.route_for(self, truck: Truck) -> Route {
+  ([@first] + @others.first_items(3)).map(sketch => sketch.bridge_for(truck))
+}
+
+fn BridgeSketch.bridge_for(self, truck: Truck) -> Bridge {
+  bridge = Bridge { name: "bridge {@span}", span_m: Metres.units(2000 + 397 * Int(@span) % 38_000) }
+  strain = bridge.judge(truck.axles() else return bridge, truck.width_m).strain
+  bending_nm = strain.worst.bending_knm.units * (77 + Int(@bending_cut) * 7 % 30) / 100
+  axle_kg = strain.heaviest_axle_kg * (115 - Int(@axle_cut) * 11 % 40) / 100
+  normal = Limits { bending_knm: KilonewtonMetres.units(bending_nm), axle_kg, width_m: 3 }
+  percent = 100 + (5 + Int(@alone_margin)) % 25
+  alone = Limits {
+    bending_knm: KilonewtonMetres.units(bending_nm * percent / 100),
+    axle_kg: axle_kg * percent / 100,
+    width_m: 3,
+  }
+
+  rating: Rating? = match Int(@kind) % 16 {
+    10 | 11 => Rating { normal }
+    12 => Rating { alone }
+    13 => Rating { normal: Limits { ..normal, width_m: 2.4 }, alone }
+    14 => none
+    else => Rating { normal, alone }
+  }
+
+  Bridge { ..bridge, rating }
 }

@@ -1,6 +1,6 @@
 import ./unloading { check_unloading }
 import ./units { KilonewtonMetres }
-import ./samples { TruckSketch, crate, deck, girder, lorry, unrated }
+import ./samples { CargoSketch, RouteSketch, TruckSketch, crate, deck, girder, lorry, unrated }
 
 fn removal(take cargo: List<Cargo>, route: Route, goal: Verdict = :cross_normally) -> List<Int>? {
   propose(lorry(cargo), route, goal, 1000).removed
@@ -76,4 +76,49 @@ test "removes as little as the best of all possible removals" (
   offer = check_unloading(truck, proposal.removed else return, route) else panic("it was refused")
   expect offer.removed_kg() == least_kg
   expect is_alone or offer.trip.verdict == :cross_normally
+}
+
+// Tries every removal. A search that finishes has to match the least, and any search has to offer
+// something if the empty truck would pass.
+fn expect_least(truck: Truck, route: Route) {
+  offers = all_removals(truck.cargo).filter_map(
+    removed => check_unloading(truck, removed, route)
+      .map(offer => (offer.trip.verdict, offer.removed_kg()))
+  )
+  cargo_kg = truck.cargo.sum(item => item.count * item.each_kg)
+  for goal in [Verdict.cross_alone, Verdict.cross_normally] {
+    enough_kg = offers
+      .filter(((verdict, _)) => verdict == :cross_normally or verdict == goal)
+      .map(((_, kg)) => kg)
+    for max_steps in [0, 5, 50, 100_000] {
+      proposal = propose(truck, route, goal, max_steps)
+      removed_kg = proposal.removed.map(removed => {
+        offer = check_unloading(truck, removed, route) else panic("it was refused")
+        expect offer.trip.verdict.meets(goal)
+        offer.removed_kg()
+      })
+
+      expect proposal.is_complete or max_steps < 100_000
+      if proposal.is_complete { expect removed_kg == enough_kg.min() }
+      if enough_kg.has(cargo_kg) { expect removed_kg is not none }
+    }
+  }
+}
+
+test "heavy pieces are compared with every removal, on routes of every shape" (
+  sketch: TruckSketch,
+  way: RouteSketch,
+) {
+  truck = TruckSketch { ..sketch, cargo: sketch.cargo.first_items(4) }.truck()
+  expect_least(truck, way.route_for(truck))
+}
+
+test "so are two stacks of up to 120 sacks" (
+  sketch: TruckSketch,
+  stacks: [CargoSketch; 2],
+  way: RouteSketch,
+) {
+  set_time_limit(120s)
+  truck = sketch.with_stacks(stacks)
+  expect_least(truck, way.route_for(truck))
 }
