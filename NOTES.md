@@ -26,6 +26,9 @@
 - The rear group's share of the cargo is rounded to the nearest kilogram, and the front group takes
   the rest. Within a group, odd kilograms go to the rearmost axles.
 - Bending uses standard gravity, 9.80665 m/s², and is rounded up to 0.001 kN·m.
+- Even if the search runs out of steps, crossing alone never takes more unloading than crossing
+  normally. An unloading that was found for one goal is also offered for the other, if it reaches
+  that goal and is less.
 - Unloading never makes a truck narrower, and never moves the cargo that stays.
 - A plan is refused whole if it has an unknown field, no truck, no bridge, or two trucks with the
   same name. A bridge may be listed twice, as on a round trip.

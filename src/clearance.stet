@@ -62,14 +62,22 @@ pub fn assess(truck: Truck, route: Route, search_steps: Size = default_search_st
     every advice in result.advice { advice.is_best(truck, route) }
   }
 
-  trip = judge_trip(truck, route) else fail WouldTip {}
-  var advice = List<Advice>()
-  goals = [Verdict.cross_alone, Verdict.cross_normally]
-  for at, goal in goals {
-    invariant advice.map(each => each.goal)
-      == goals[..at].filter(each => not trip.verdict.meets(each))
+  // Even if it did, no advice asks for more than another that would reach the same goal.
+  claim if succeeds {
+    every advice in result.advice {
+      every other in result.advice { advice.is_no_worse_than(other.unloading) }
+    }
+  }
 
-    if not trip.verdict.meets(goal) { advice.push(advise(truck, route, goal, search_steps)) }
+  trip = judge_trip(truck, route) else fail WouldTip {}
+  advice: List<Advice> = match trip.verdict {
+    :cross_normally => []
+    :cross_alone => [advise(truck, route, :cross_normally, search_steps)]
+    :do_not_cross => {
+      alone = advise(truck, route, :cross_alone, search_steps)
+      normally = advise(truck, route, :cross_normally, search_steps)
+      [alone.improved_by(normally.unloading), normally.improved_by(alone.unloading)]
+    }
   }
 
   Clearance { trip, advice }
@@ -89,6 +97,12 @@ pub spec fn Advice.is_best(self, truck: Truck, route: Route) -> Bool {
   }
 }
 
+pub spec fn Advice.is_no_worse_than(self, other: Unloading?) -> Bool {
+  if other is some(rival) and rival.trip.verdict.meets(@goal) {
+    @unloading is some(offer) and offer.lighter.burden().kg >= rival.lighter.burden().kg
+  }
+}
+
 fn advise(truck: Truck, route: Route, goal: Verdict, search_steps: Size) -> Advice {
   claim result.goal == goal and result.is_sound(truck, route) and result.is_best(truck, route)
 
@@ -101,4 +115,15 @@ fn advise(truck: Truck, route: Route, goal: Verdict, search_steps: Size) -> Advi
   }
 
   advice
+}
+
+// A search that ran out of steps may have missed what the search for the other goal found.
+fn Advice.improved_by(self, other: Unloading?) -> Advice {
+  rival = other else return self
+  if not rival.trip.verdict.meets(@goal) { return self }
+  if @unloading is some(offer) and offer.lighter.total_kg() >= rival.lighter.total_kg() {
+    return self
+  }
+
+  Advice { ..self, unloading: rival }
 }

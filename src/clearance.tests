@@ -1,5 +1,5 @@
 import ./bridges { Bridge, Limits, Rating }
-import ./samples { crate, deck, lorry, unrated }
+import ./samples { RouteSketch, TruckSketch, crate, deck, lorry, unrated }
 import ./trucks { Cargo }
 import ./units { Length, Position }
 
@@ -71,4 +71,28 @@ test "extreme sizes don't overflow, and the check accepts what the search propos
   bridge = Bridge { name: "extreme", span_m, rating: Rating { normal } }
   clearance = assess(truck, [bridge], search_steps: 50) catch WouldTip {} { return }
   expect clearance.trip.axles.sum(axle => axle.kg) == truck.total_kg()
+}
+
+test "a search that was cut short takes the other goal's unloading, if that is less" {
+  // By itself, the search for crossing alone removes 4,000 kg.
+  truck = lorry([crate(1500, 3), crate(2000, 1), crate(2000, 3), crate(500, 0)])
+  expect assess(truck, [deck(4000, 4500)], search_steps: 0).kg_to_remove()
+    == [(:cross_alone, 3500), (:cross_normally, 3500)]
+
+  // By itself, the search for crossing normally removes 1,000 kg.
+  overhung = lorry([crate(1000, -1), crate(500, 0), crate(1000, 5)])
+  expect assess(overhung, [deck(4000, 4250)], search_steps: 0).kg_to_remove()
+    == [(:cross_alone, 500), (:cross_normally, 500)]
+}
+
+test "crossing alone never takes more unloading than crossing normally" (
+  sketch: TruckSketch,
+  has_sacks: Bool,
+  way: RouteSketch,
+  search_steps: u8,
+) {
+  truck = if has_sacks { sketch.with_stacks(sketch.cargo.first_items(8)) } else { sketch.truck() }
+  clearance = assess(truck, way.route_for(truck), search_steps) catch WouldTip {} { return }
+  [(_, alone_kg), (_, some(normal_kg))] = clearance.kg_to_remove() else return
+  expect alone_kg is some(kg) and kg <= normal_kg
 }
