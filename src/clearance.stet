@@ -1,8 +1,8 @@
 // The library's entry point, which judges a loaded truck on a route.
 import ./bridges { Verdict }
-import ./routes { Route, Trip, judge_trip }
+import ./routes { Route, Trip, judge_trip, may_carry }
 import ./search
-import ./trucks { Truck }
+import ./trucks { Burden, Truck }
 import ./unloading { Unloading, check_unloading, is_enough }
 
 pub const default_search_steps = 1_000_000
@@ -62,7 +62,12 @@ pub fn assess(truck: Truck, route: Route, search_steps: Size = default_search_st
     every advice in result.advice { advice.is_best(truck, route) }
   }
 
-  // Even if it did, no advice asks for more than another that would reach the same goal.
+  // Even if it did, an unloading is offered whenever emptying the truck would reach the goal.
+  claim if succeeds {
+    every advice in result.advice { advice.has_fallback(truck, route) }
+  }
+
+  // And no advice asks for more than another that would reach the same goal.
   claim if succeeds {
     every advice in result.advice {
       every other in result.advice { advice.is_no_worse_than(other.unloading) }
@@ -97,6 +102,10 @@ pub spec fn Advice.is_best(self, truck: Truck, route: Route) -> Bool {
   }
 }
 
+pub spec fn Advice.has_fallback(self, truck: Truck, route: Route) -> Bool {
+  if may_carry(truck, Burden { kg: 0, kg_mm: 0 }, route, @goal) { @unloading is not none }
+}
+
 pub spec fn Advice.is_no_worse_than(self, other: Unloading?) -> Bool {
   if other is some(rival) and rival.trip.verdict.meets(@goal) {
     @unloading is some(offer) and offer.lighter.burden().kg >= rival.lighter.burden().kg
@@ -105,6 +114,7 @@ pub spec fn Advice.is_no_worse_than(self, other: Unloading?) -> Bool {
 
 fn advise(truck: Truck, route: Route, goal: Verdict, search_steps: Size) -> Advice {
   claim result.goal == goal and result.is_sound(truck, route) and result.is_best(truck, route)
+  claim result.has_fallback(truck, route)
 
   proposal = search.propose(truck, route, goal, search_steps)
   var advice = Advice { goal, unloading: none, is_search_complete: proposal.is_complete }

@@ -47,6 +47,9 @@ pub fn propose(truck: Truck, route: Route, goal: Verdict, max_steps: Size) -> Pr
     }
   }
 
+  // However few steps it has, it finds something if the empty truck would do.
+  claim if may_carry(truck, Burden { kg: 0, kg_mm: 0 }, route, goal) { result.removed is not none }
+
   // No cargo needs trying if a weightless truck is refused, for its width or a missing rating.
   if not route_verdict(route, [], truck.width_m).meets(goal) {
     proof no_weight_is_allowed(truck, route, goal)
@@ -54,13 +57,23 @@ pub fn propose(truck: Truck, route: Route, goal: Verdict, max_steps: Size) -> Pr
   }
 
   var search = Search { truck, route, goal }
-  for order in LoadingOrder.all { search.reload(order) }
+  for tried, order in LoadingOrder.all {
+    invariant search.aim() == Aim { truck, route, goal }
+    invariant if tried > 0 and search.aim().is_met(Burden { kg: 0, kg_mm: 0 }) {
+      search.best_kept_kg >= 0
+    }
+
+    search.reload(order)
+  }
+
   is_complete = search.try_every_choice(max_steps)
   Proposal { removed: search.best_removed, is_complete }
 }
 
 // Empties the truck, and puts back as much of each item in turn as will fit.
 fn Search.reload(edit self, order: LoadingOrder) {
+  claim if @aim().is_met(Burden { kg: 0, kg_mm: 0 }) { @best_kept_kg >= 0 }
+
   cargo = @truck.cargo
   middle_mm = @truck.axle_spacings_m.sum(spacing => spacing.units) / 2
   var removed = List.filled(cargo.size, 0), payload = Payload {}
@@ -71,9 +84,11 @@ fn Search.reload(edit self, order: LoadingOrder) {
   for depth, at in ranked {
     invariant path.size == depth and follows(cargo, ranked, removed, path)
     invariant payload.burden() == loaded(items, path)
+    invariant if @aim().is_met(Burden { kg: 0, kg_mm: 0 }) { @aim().is_met(payload.burden()) }
 
     item = cargo[at]
     kept = most_pieces(item, count => @fits(payload.plus(item, count)))
+    prove kept == 0 or @aim().is_met(payload.burden().plus(item, kept))
     removed[at] = item.count - kept
     payload = payload.plus(item, kept)
     proof one_more_item(items, path, kept)
@@ -96,6 +111,7 @@ fn LoadingOrder.rank(self, item: Cargo, middle_mm: Int) -> Int {
 // A depth-first branch and bound, which loads one item at each level. Returns whether it finished.
 fn Search.try_every_choice(edit self, max_steps: Size) -> Bool {
   claim if result { keeps_most(@aim(), @best_kept_kg) }
+  claim @best_kept_kg >= old @best_kept_kg
 
   cargo = @truck.cargo
   overhangs = cargo.map(item => @truck.is_overhanging(item))
@@ -118,7 +134,7 @@ fn Search.try_every_choice(edit self, max_steps: Size) -> Bool {
 
   proof same_weight_in_order(cargo, order)
   for _ in 0..max_steps {
-    invariant @aim() == aim
+    invariant @aim() == aim and @best_kept_kg >= old @best_kept_kg
     invariant path.size == depth and follows(cargo, order, removed, path)
     invariant payload.burden() == loaded(items, path) and unsettled_kg == weight_from(items, depth)
     invariant fuller_are_ruled_out(aim, items, path, @best_kept_kg)

@@ -238,6 +238,7 @@ proof fn too_heavy(aim: Aim, items: [Cargo], depth: Int, burden: Burden, best_kg
 proof fn no_weight_is_allowed(truck: Truck, route: Route, goal: Verdict) {
   require not route_allows(route, [], truck.width_m, goal)
   claim every rival: List<Int> { not is_enough(truck, rival, route, goal) }
+  claim every burden: Burden { not may_carry(truck, burden, route, goal) }
 
   prove every axles: Axles { not route_allows(route, axles, truck.width_m, goal) }
 }
