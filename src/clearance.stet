@@ -26,6 +26,13 @@ pub fn assess(truck: Truck, route: Route, search_steps: Size = default_search_st
   claim fails == (truck.axles() is none)
   claim if succeeds { result.trip.is_of(truck, route) }
 
+  // The verdict is the best that the engineer's limits allow on every bridge.
+  claim if succeeds {
+    every goal: Verdict {
+      result.trip.verdict.meets(goal) == may_carry(truck, truck.burden(), route, goal)
+    }
+  }
+
   // A truck's axle loads add up exactly to its total weight.
   claim if succeeds { result.trip.axles.sum(axle => axle.kg) == truck.total_kg() }
 
