@@ -1,5 +1,9 @@
 // These tests run the real main on a simulated machine.
+import json
 import server/scenarios { CommandResult, run_command, start_command }
+import ./plans { Plan }
+import ./report_model { expected_report, without_commas }
+import ./samples { RouteSketch, TruckSketch }
 
 const demo: [u8] = embed "../demo/plan.json"
 
@@ -56,6 +60,42 @@ test "exits with 3 if the output is lost" with scenarios {
     process = start_command("plan.json")
     process.close_output()
     expect process.wait_for_exit(1m) == 3
+  })
+}
+
+test "the report and the exit code are those of each truck's assessment" (
+  first: TruckSketch,
+  others: List<TruckSketch>,
+  has_sacks: Bool,
+  way: RouteSketch,
+  search_steps: u8,
+) with scenarios {
+  var convoy = List<Truck>()
+  for at, sketch in others.first_items(2) + [first] {
+    few = TruckSketch { ..sketch, cargo: sketch.cargo.first_items(5) }
+    truck = if has_sacks { few.with_stacks(few.cargo) } else { few.truck() }
+    convoy.push(Truck { ..truck, name: "truck {at}" })
+  }
+
+  route = way.route_for(convoy[convoy.size / 2])
+  with_tool(() => {
+    input = json.encode(Plan { trucks: convoy, route })
+    run = run_command("--search-steps {search_steps}", input: input)
+    if convoy.first_where(truck => truck.axles() is none) is some(tipped) {
+      stderr = "convoy: {tipped.name}: its cargo would lift an axle off the road\n"
+      expect run == CommandResult { exit_code: 2, stderr }
+      return
+    }
+
+    var sections = List<Text>(), exit_code = 0
+    for truck in convoy {
+      answer = assess(truck, route, search_steps)
+      sections.push(expected_report(truck, route, answer))
+      if answer.trip.crossings.any(crossing => crossing.verdict == :do_not_cross) { exit_code = 1 }
+    }
+
+    expect without_commas(run.stdout) == sections.join("\n")
+    expect run.exit_code == exit_code and run.stderr == ""
   })
 }
 

@@ -68,6 +68,7 @@ pub fn TruckSketch.with_stacks(self, stacks: [CargoSketch]) -> Truck {
   truck = TruckSketch { ..self, cargo: stacks }.truck()
   cargo = List.filled_by(stacks.size, at => Cargo {
     ..truck.cargo[at],
+    name: "stack {at}",
     count: 120 - Int(stacks[at].count) % 120,
     each_kg: 50 - Int(stacks[at].weight) % 31,
   })
