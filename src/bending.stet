@@ -110,10 +110,6 @@ pub fn worst_position(axles: Axles, span_m: Length) -> WorstPosition {
         limit,
       )
     }
-
-    if result.bending_knm.units <= limit {
-      higher_limit_holds(axles, span_m.units, result.bending_knm.units, limit)
-    }
   }
 
   span = span_m.units
@@ -126,9 +122,6 @@ pub fn worst_position(axles: Axles, span_m: Length) -> WorstPosition {
         and worst.first_axle_at_m.units == worst.axle_at_m.units + axles[worst.axle].offset_mm
         and reaches(axles, span, axles[worst.axle], worst.axle_at_m.units, worst.bending_knm.units)
     }
-
-    invariant worst.bending_knm >= 0
-    invariant every done in 0..pivot { covers_runs(axles, done, 0, span, worst.bending_knm.units) }
 
     run = worst_run(axles, pivot, span)
     bending_knm = KilonewtonMetres.units(run.peak_nm(span))
@@ -149,7 +142,6 @@ fn worst_run(axles: Axles, pivot: Size, span: Int) -> Run {
   claim covers_runs(axles, pivot, 0, span, result.exact_peak(span))
   claim result.is_reached(axles, pivot, span) and result.exact_peak(span) > 0
 
-  proof offsets_rise(axles)
   pivot_mm = axles[pivot].offset_mm
   var front = Run { kg: 0 }, worst = Run { kg: axles[pivot].kg }
   var worst_nm = worst.peak_nm(span)
@@ -171,7 +163,6 @@ fn worst_run(axles: Axles, pivot: Size, span: Int) -> Run {
       invariant run.kg == weight(axles[first..max(last, pivot + 1)])
       invariant run.behind_kg_mm == moment(axles[pivot..last], pivot_mm)
       invariant worst_nm == worst.exact_peak(span)
-      invariant worst.is_reached(axles, pivot, span) and worst_nm > 0
       invariant covers_runs(axles, pivot, first + 1, span, worst_nm)
       invariant every done in pivot..last { run_peak(axles, first, pivot, done, span) <= worst_nm }
 

@@ -139,6 +139,7 @@ pub proof fn lighter_is_allowed(
     lighter_bends_less(light, heavy, bridge.span_m.units, most.bending_knm.units)
   }
 
+  // The same goes for the other kind of crossing.
   if bridge.rating?.alone is some(most) {
     lighter_bends_less(light, heavy, bridge.span_m.units, most.bending_knm.units)
   }

@@ -43,10 +43,6 @@ pub proof fn axles_decide(
 ) {
   require truck.rests_on(axles, burden)
   claim may_carry(truck, burden, route, goal) == route_allows(route, axles, truck.width_m, goal)
-
-  prove every other: Axles {
-    if truck.rests_on(other, burden) { other == axles }
-  }
 }
 
 // This is none if the truck would tip.

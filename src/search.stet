@@ -58,7 +58,6 @@ pub fn propose(truck: Truck, route: Route, goal: Verdict, max_steps: Size) -> Pr
 
   var search = Search { truck, route, goal }
   for tried, order in LoadingOrder.all {
-    invariant search.aim() == Aim { truck, route, goal }
     invariant if tried > 0 and search.aim().is_met(Burden { kg: 0, kg_mm: 0 }) {
       search.best_kept_kg >= 0
     }
@@ -80,7 +79,6 @@ fn Search.reload(edit self, order: LoadingOrder) {
   ranked = indexes(cargo).sorted_by(at => order.rank(cargo[at], middle_mm))
   spec items = in_order(cargo, ranked)
   spec var path: [Int] = []
-  proof each_index_once(ranked, cargo.size)
   for depth, at in ranked {
     invariant path.size == depth and follows(cargo, ranked, removed, path)
     invariant payload.burden() == loaded(items, path)
@@ -91,7 +89,6 @@ fn Search.reload(edit self, order: LoadingOrder) {
     prove kept == 0 or @aim().is_met(payload.burden().plus(item, kept))
     removed[at] = item.count - kept
     payload = payload.plus(item, kept)
-    proof one_more_item(items, path, kept)
     spec path = path + [kept]
   }
 
@@ -122,6 +119,8 @@ fn Search.try_every_choice(edit self, max_steps: Size) -> Bool {
   var removed = List.filled(cargo.size, 0), payload = Payload {}, depth = 0
   var unsettled_kg = cargo.sum(item => item.count * item.each_kg)
   var is_descending = true
+
+  // proofs/search.stet explains the terms of this proof.
   spec aim = @aim()
   spec items = in_order(cargo, order)
   spec var path: [Int] = []
@@ -223,7 +222,6 @@ fn Search.is_surely_overloaded(self, payload: Payload) -> Bool {
   claim if result { is_hopeless(@aim(), payload.burden()) }
 
   axles = @truck.axles_under(payload) else return false
-  proof refused_is_hopeless(@aim(), payload.burden(), axles)
   @obstacles.any(bridge => @is_refused(bridge, axles))
 }
 

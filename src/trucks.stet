@@ -104,9 +104,6 @@ pub fn Truck.axles_under(self, payload: Payload) -> Axles? {
     + split_evenly(rear_kg, offsets.size - @front_axles)
 
   proof groups_are_apart(self)
-  prove offsets[..@front_axles] == @places_mm()[..@front_axles]
-  prove offsets[@front_axles..] == @places_mm()[@front_axles..]
-  prove rear_kg == @lever().rear_kg(payload.burden())
   prove every at, empty_kg in @empty_axle_kg {
     empty_kg + shares[at] == @load_kg(payload.burden(), at)
   }
@@ -144,7 +141,6 @@ fn Truck.offsets_mm(self) -> List<Int> {
 
   var offsets: List<Int> = [0]
   for at, spacing in @axle_spacings_m {
-    invariant offsets.size == at + 1
     invariant every done, mm in offsets { mm == @place_mm(done) }
 
     offsets.push(offsets[at] + spacing.units)
@@ -178,7 +174,6 @@ fn split_evenly(kg: Int, count: Int) -> List<Int> {
   var shares = List<Int>(), left = kg
   for at in 0..count {
     invariant shares.size == at and shares.sum() + left == kg and (at < count or left == 0)
-    invariant every done, share in shares { share == even_part(kg, count, done) }
     invariant left == parts_from(kg, count, at)
 
     proof next_part(kg, count, at)

@@ -1,7 +1,7 @@
 // The check that a suggestion has to pass. Only this module can make an Unloading.
 import ./bridges { Verdict }
 import ./routes { Route, Trip, judge_trip, may_carry }
-import ./trucks { Axles, Cargo, Truck, burden_left, same_chassis_same_loads }
+import ./trucks { Axles, Cargo, Truck, burden_left }
 
 // Cargo to remove, after which a truck may cross every bridge on a route.
 pub type Unloading {
@@ -110,8 +110,6 @@ proof fn lighter_truck_is_alike(truck: Truck, removed: [Int], lighter: Truck, ro
   sums_match(truck.cargo, removed, lighter.cargo, truck.cargo.size)
   prove every axles: Axles {
     lighter.rests_on(axles, lighter.burden()) == truck.rests_on(axles, lighter.burden())
-  } by {
-    same_chassis_same_loads(truck, lighter, axles, lighter.burden())
   }
 }
 

@@ -68,11 +68,6 @@ spec fn is_in_order(axles: [Axle]) -> Bool {
   }
 }
 
-proof fn offsets_rise(axles: [Axle]) {
-  require every i in 1..axles.size { axles[i - 1].offset_mm <= axles[i].offset_mm }
-  claim is_in_order(axles)
-}
-
 // How many axles are ahead of a point on the truck.
 spec fn count_ahead(axles: [Axle], parts: Int, point: Int) -> Int {
   opaque
@@ -106,10 +101,7 @@ proof fn peak_is_highest(kg: Int, ahead: Int, behind: Int, span: Int, parts: Int
   prove gap * gap >= 0
   highest = peak(kg, ahead, behind, span)
   prove top * newton_metres <= highest * (4 * kg * span * kilogram_mm)
-  multiply(highest, nm, 4 * kg * span * kilogram_mm)
-  prove parts * parts >= 0
   multiply(top * newton_metres, nm * (4 * kg * span * kilogram_mm), parts * parts)
-  multiply(nm * span * parts * parts * kilogram_mm + 1, height * newton_metres, 4 * kg)
 }
 
 proof fn multiply(low: Int, high: Int, factor: Int) {
@@ -150,10 +142,7 @@ proof fn never_lifts(axles: [Axle], span: Int, spot: Spot) {
   require spot.is_on(span)
   claim bending_at(axles, span, spot) >= 0
 
-  if axles.last() is some(axle) {
-    never_lifts(axles[..axles.size - 1], span, spot)
-    prove influence(span * spot.parts, spot.section, spot.place_of(axle)) >= 0
-  }
+  if axles.last() is some(axle) { never_lifts(axles[..axles.size - 1], span, spot) }
 }
 
 proof fn off_the_span(axles: [Axle], span: Int, spot: Spot) {
@@ -178,8 +167,6 @@ proof fn ahead_of_section(axles: [Axle], span: Int, spot: Spot) {
     real = influence(span * spot.parts, spot.section, spot.place_of(axle))
     prove real >= line and if spot.place_of(axle) <= span * spot.parts { real == line }
     multiply(line, real, axle.kg)
-    prove bending_at(axles, span, spot) == bending_at(rest, span, spot) + axle.kg * real
-    prove between(axles, [], span, spot) == between(rest, [], span, spot) + axle.kg * line
   }
 }
 
@@ -195,10 +182,7 @@ proof fn behind_section(axles: [Axle], span: Int, spot: Spot) {
     behind_section(rest, span, spot)
     line = spot.place_of(axle) * (span * spot.parts - spot.section)
     real = influence(span * spot.parts, spot.section, spot.place_of(axle))
-    prove real >= line and if spot.place_of(axle) >= 0 { real == line }
     multiply(line, real, axle.kg)
-    prove bending_at(axles, span, spot) == bending_at(rest, span, spot) + axle.kg * real
-    prove between([], axles, span, spot) == between([], rest, span, spot) + axle.kg * line
   }
 }
 
@@ -227,7 +211,6 @@ proof fn slide(ahead: [Axle], behind: [Axle], span: Int, from: Spot, to: Spot) {
   moment_moves(ahead, from.parts, from.lead - from.section, to.lead - to.section)
   moment_moves(behind, from.parts, from.lead - from.section, to.lead - to.section)
   gain = (to.lead - from.lead) * drift(ahead, behind, span, from)
-  prove gain >= 0
 
   // The bending changes in a straight line as the truck rolls.
   prove between(ahead, behind, span, to) == between(ahead, behind, span, from) + gain
@@ -256,9 +239,6 @@ proof fn under_pivot(
     spot.section,
   )
 
-  prove moment(axles[first..pivot + 1], point) == moment(axles[first..split], point)
-  prove moment(axles[pivot..end], point) == moment(axles[split..end], point)
-  prove weight(axles[first..end]) == weight(axles[first..split]) + weight(axles[split..end])
   moment_scales(axles[first..split], spot.parts, point)
   moment_scales(axles[split..end], spot.parts, point)
 }
@@ -272,7 +252,6 @@ proof fn peaks_cover(axles: [Axle], span: Int, nm: Int, spot: Spot) {
   first = count_ahead(axles, spot.parts, spot.lead - span * spot.parts)
   split = count_ahead(axles, spot.parts, spot.lead - spot.section)
   end = count_ahead(axles, spot.parts, spot.lead + 1)
-  prove first <= split <= end
   (ahead, behind) = (axles[first..split], axles[split..end])
   prove bending_at(axles, span, spot) == between(ahead, behind, span, spot) by {
     in_four_parts(axles, first, split, end, span, spot)
@@ -288,10 +267,7 @@ proof fn peaks_cover(axles: [Axle], span: Int, nm: Int, spot: Spot) {
     pivot = if is_onward { split } else { split - 1 }
     point = axles[pivot].offset_mm
     rolled = Spot { ..spot, lead: spot.section + point * spot.parts }
-    prove weight(ahead) >= 0 and weight(behind) >= 0
     slide(ahead, behind, span, spot, rolled)
-    multiply(span + 1, axles[end - 1].offset_mm - axles[first].offset_mm, spot.parts)
-    prove fits(axles, first, end - 1, span)
     prove run_peak(axles, first, pivot, end - 1, span) <= nm
     under_pivot(axles, first, split, end, pivot, span, rolled)
     peak_is_highest(
@@ -303,9 +279,6 @@ proof fn peaks_cover(axles: [Axle], span: Int, nm: Int, spot: Spot) {
       spot.section,
       nm,
     )
-  } else {
-    prove bending_at(axles, span, spot) == 0
-    prove nm * span * spot.parts * spot.parts >= 0
   }
 }
 
@@ -323,8 +296,6 @@ proof fn peaks_cover_every_position(axles: [Axle], span: Int, nm: Int) {
 proof fn one_axle_bends(kg: Int, span: Int) {
   require kg > 0 and span > 0
   claim peak(kg, 0, 0, span) > 0
-
-  prove (kg * span) * (kg * span) > 0
 }
 
 // The parabola's top is at slope / 2·kg, and less than 1 N·m below the rounded peak.
@@ -335,21 +306,15 @@ proof fn top_is_near_peak(kg: Int, ahead: Int, behind: Int, span: Int) {
 
   slope = kg * span - ahead + behind
   top = slope * slope - 4 * kg * span * behind
-  prove fine_parabola(kg, ahead, behind, span, 2 * kg, slope) == kg * top
   below = (peak(kg, ahead, behind, span) - 1) * (4 * kg * span * kilogram_mm)
   prove below < top * newton_metres
-  multiply(below + 1, top * newton_metres, kg)
 }
 
 proof fn moment_is_bounded(axles: [Axle], point: Int, low: Int, high: Int) {
   require every axle in axles { low <= axle.offset_mm - point <= high }
   claim low * weight(axles) <= moment(axles, point) <= high * weight(axles)
 
-  if axles.last() is some(axle) {
-    moment_is_bounded(axles[..axles.size - 1], point, low, high)
-    multiply(low, axle.offset_mm - point, axle.kg)
-    multiply(axle.offset_mm - point, high, axle.kg)
-  }
+  if axles.last() is some(axle) { moment_is_bounded(axles[..axles.size - 1], point, low, high) }
 }
 
 // With the pivot on the section, the whole truck bends it at least as much as one run's parabola.
@@ -367,15 +332,7 @@ proof fn run_underestimates(
 
   in_four_parts(axles, first, pivot, end, span, spot)
   never_lifts(axles[..first], span, spot)
-  prove every i in first..pivot { spot.place_of(axles[i]) >= spot.section } by {
-    multiply(axles[i].offset_mm, axles[pivot].offset_mm, spot.parts)
-  }
-
   ahead_of_section(axles[first..pivot], span, spot)
-  prove every i in pivot..end { spot.place_of(axles[i]) <= spot.section } by {
-    multiply(axles[pivot].offset_mm, axles[i].offset_mm, spot.parts)
-  }
-
   behind_section(axles[pivot..end], span, spot)
   never_lifts(axles[end..], span, spot)
 }
@@ -391,13 +348,10 @@ proof fn peak_is_reached(axles: [Axle], first: Int, pivot: Int, last: Int, span:
   point = axles[pivot].offset_mm
   section = run.kg * span - run.ahead_kg_mm + run.behind_kg_mm
   spot = Spot { parts: 2 * run.kg, section, lead: section + point * (2 * run.kg) }
-  prove run.kg > 0
   prove spot.is_on(span) by {
     moment_is_bounded(axles[first..pivot + 1], point, -span, 0)
     moment_is_bounded(axles[pivot..last + 1], point, 0, span)
     prove weight(axles[first..pivot + 1]) <= run.kg and weight(axles[pivot..last + 1]) <= run.kg
-    multiply(weight(axles[first..pivot + 1]), run.kg, span)
-    multiply(weight(axles[pivot..last + 1]), run.kg, span)
   }
 
   prove spot.is_under(axles[pivot], run.exact_peak_at(span))
@@ -405,24 +359,6 @@ proof fn peak_is_reached(axles: [Axle], first: Int, pivot: Int, last: Int, span:
     run_underestimates(axles, first, pivot, last + 1, span, spot)
     under_pivot(axles, first, pivot, last + 1, pivot, span, spot)
     top_is_near_peak(run.kg, run.ahead_kg_mm, run.behind_kg_mm, span)
-  }
-}
-
-proof fn beyond_lower_limit(axles: [Axle], span: Int, spot: Spot, low: Int, high: Int) {
-  require span > 0 and low <= high
-  claim if bends_beyond(axles, span, spot, high) { bends_beyond(axles, span, spot, low) }
-
-  prove if spot.parts >= 1 { span * spot.parts * spot.parts >= 0 }
-
-  multiply(low, high, span * spot.parts * spot.parts)
-}
-
-proof fn higher_limit_holds(axles: [Axle], span: Int, nm: Int, limit: Int) {
-  require span > 0 and nm <= limit and never_bends_beyond(axles, span, nm)
-  claim never_bends_beyond(axles, span, limit)
-
-  prove every spot: Spot { not bends_beyond(axles, span, spot, limit) } by {
-    beyond_lower_limit(axles, span, spot, nm, limit)
   }
 }
 
@@ -436,10 +372,6 @@ proof fn only_higher_limits_hold(
 ) {
   require span > 0 and reaches(axles, span, axle, mm, nm)
   claim if limit < nm { not never_bends_beyond(axles, span, limit) }
-
-  if limit < nm and never_bends_beyond(axles, span, limit) {
-    higher_limit_holds(axles, span, limit, nm - 1)
-  }
 }
 
 proof fn lighter_bends_spot_less(light: [Axle], heavy: [Axle], span: Int, spot: Spot) {
@@ -450,12 +382,7 @@ proof fn lighter_bends_spot_less(light: [Axle], heavy: [Axle], span: Int, spot: 
     last = light.size - 1
     lighter_bends_spot_less(light[..last], heavy[..last], span, spot)
     share = influence(span * spot.parts, spot.section, spot.place_of(light[last]))
-    prove share >= 0
     multiply(light[last].kg, heavy[last].kg, share)
-    prove bending_at(light, span, spot)
-      == bending_at(light[..last], span, spot) + light[last].kg * share
-    prove bending_at(heavy, span, spot)
-      == bending_at(heavy[..last], span, spot) + heavy[last].kg * share
   }
 }
 

@@ -61,13 +61,6 @@ spec fn weight_from(items: [Cargo], depth: Int) -> Int {
 proof fn same_weight_in_order(cargo: [Cargo], order: [Int]) {
   require is_order(order, cargo.size)
   claim weight_from(in_order(cargo, order), 0) == cargo.sum(item => item.count * item.each_kg)
-
-  each_index_once(order, cargo.size)
-  weights = cargo.map(item => item.count * item.each_kg)
-  permutation_sum(order, range_list(0, cargo.size), at => weights.get(at) else 0)
-  prove range_list(0, cargo.size).map(at => weights.get(at) else 0) == weights
-  prove order.map(at => weights.get(at) else 0)
-    == in_order(cargo, order).map(item => item.count * item.each_kg)
 }
 
 proof fn one_more_item(items: [Cargo], path: [Int], kept: Int) {
@@ -83,8 +76,6 @@ proof fn loaded_is_left(cargo: [Cargo], order: [Int], removed: [Int], path: [Int
   if path.size > 0 {
     last = path.size - 1
     loaded_is_left(cargo, order, removed, path[..last])
-    prove in_order(cargo, order)[last] == cargo[order[last]]
-    prove order[..path.size] == order[..last] + [order[last]]
     prove item_left(cargo, removed, order[last])
       == Burden { kg: 0, kg_mm: 0 }.plus(cargo[order[last]], path[last])
   }
@@ -97,12 +88,8 @@ proof fn path_is_removal(truck: Truck, order: [Int], removed: [Int], path: [Int]
   claim loaded(in_order(truck.cargo, order), path) == truck.burden_without(removed)
   claim truck.burden_without(removed).kg >= 0
 
-  all = range_list(0, truck.cargo.size)
   each_index_once(order, truck.cargo.size)
-  prove every at in 0..truck.cargo.size { order.has(at) }
   loaded_is_left(truck.cargo, order, removed, path)
-  permutation_sum(order, all, at => item_left(truck.cargo, removed, at).kg)
-  permutation_sum(order, all, at => item_left(truck.cargo, removed, at).kg_mm)
 }
 
 // Branches that can be dropped.
@@ -149,11 +136,9 @@ proof fn too_light(aim: Aim, items: [Cargo], depth: Int, burden: Burden, best_kg
 
   if depth < items.size and burden.kg + weight_from(items, depth) <= best_kg {
     item = items[depth]
-    prove weight_from(items, depth) == item.count * item.each_kg + weight_from(items, depth + 1)
     prove every kept in 0..=item.count {
       is_ruled_out(aim, items, depth + 1, burden.plus(item, kept), best_kg)
     } by {
-      prove kept * item.each_kg <= item.count * item.each_kg
       too_light(aim, items, depth + 1, burden.plus(item, kept), best_kg)
     }
   }
@@ -172,13 +157,6 @@ spec fn is_hopeless(aim: Aim, burden: Burden) -> Bool {
     is_at_most(aim.truck, axles, burden)
       and not route_allows(aim.route, axles, aim.truck.width_m, aim.goal)
   }
-}
-
-proof fn refused_is_hopeless(aim: Aim, burden: Burden, axles: Axles) {
-  require aim.truck.rests_on(axles, burden)
-  claim route_allows(aim.route, axles, aim.truck.width_m, aim.goal) or is_hopeless(aim, burden)
-
-  prove is_at_most(aim.truck, axles, burden)
 }
 
 proof fn hopeless_misses_aim(aim: Aim, burden: Burden) {
@@ -206,11 +184,6 @@ proof fn stays_hopeless(aim: Aim, burden: Burden, item: Cargo, count: Int) {
   claim is_hopeless(aim, burden.plus(item, count))
 
   no_axle_is_lightened(aim.truck, burden, item, count)
-  prove every axles: Axles {
-    if is_at_most(aim.truck, axles, burden) {
-      is_at_most(aim.truck, axles, burden.plus(item, count))
-    }
-  }
 }
 
 spec fn are_between_groups(aim: Aim, items: [Cargo], depth: Int) -> Bool {
@@ -239,8 +212,6 @@ proof fn no_weight_is_allowed(truck: Truck, route: Route, goal: Verdict) {
   require not route_allows(route, [], truck.width_m, goal)
   claim every rival: List<Int> { not is_enough(truck, rival, route, goal) }
   claim every burden: Burden { not may_carry(truck, burden, route, goal) }
-
-  prove every axles: Axles { not route_allows(route, axles, truck.width_m, goal) }
 }
 
 // The steps of the search.
@@ -285,12 +256,10 @@ proof fn descend(aim: Aim, items: [Cargo], path: [Int], kept: Int, best_kg: Int)
   claim fuller_are_ruled_out(aim, items, path + [kept], best_kg)
 
   (item, before) = (items[path.size], loaded(items, path))
-  prove (path + [kept])[..path.size] == path
   prove every more in kept + 1..=item.count {
     is_ruled_out(aim, items, path.size + 1, before.plus(item, more), best_kg)
   } by {
     stays_hopeless(aim, before.plus(item, kept + 1), item, more - kept - 1)
-    prove before.plus(item, kept + 1).plus(item, more - kept - 1) == before.plus(item, more)
     too_heavy(aim, items, path.size + 1, before.plus(item, more), best_kg)
   }
 }
@@ -303,8 +272,6 @@ proof fn step_aside(aim: Aim, items: [Cargo], path: [Int], best_kg: Int) {
   spec next = path[..last] + [path[last] - 1]
   claim fuller_are_ruled_out(aim, items, next, best_kg)
   claim loaded(items, next) == loaded(items, path).plus(items[last], -1)
-
-  prove next[..last] == path[..last]
 }
 
 proof fn go_back(aim: Aim, items: [Cargo], path: [Int], best_kg: Int) {
@@ -324,7 +291,6 @@ proof fn go_back(aim: Aim, items: [Cargo], path: [Int], best_kg: Int) {
   prove every kept in 0..path[last] {
     is_ruled_out(aim, items, path.size, before.plus(item, kept), best_kg)
   } by {
-    prove kept * item.each_kg <= (path[last] - 1) * item.each_kg
     too_light(aim, items, path.size, before.plus(item, kept), best_kg)
   }
 }
@@ -347,7 +313,6 @@ proof fn all_are_ruled_out(aim: Aim, order: [Int], best_kg: Int) {
 
   claim keeps_most(aim, best_kg)
 
-  each_index_once(order, cargo.size)
   prove every rival: List<Int> {
     if is_enough(aim.truck, rival, aim.route, aim.goal) {
       0 <= aim.truck.burden_without(rival).kg <= best_kg

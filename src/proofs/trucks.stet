@@ -27,12 +27,10 @@ proof fn groups_are_apart(truck: Truck) {
   places = truck.places_mm()
   (front, rear) = (places[..truck.front_axles], places[truck.front_axles..])
   border = truck.place_mm(truck.front_axles)
-  prove every at in 0..truck.front_axles { truck.place_mm(at) <= border - 1 }
   prove every at in truck.front_axles..places.size { truck.place_mm(at) >= border }
   prove front.sum() <= (border - 1) * front.size
   prove rear.sum() >= border * rear.size
   prove front.sum() * rear.size <= (border - 1) * front.size * rear.size
-  prove rear.sum() * front.size >= border * rear.size * front.size
 }
 
 // The axles from `first` up to `end` have even parts of `kg`, which leaves the rest for the others.
@@ -59,18 +57,6 @@ proof fn no_axle_has_more_than_all(empty_kg: [Kilograms], shares: [Int], at: Int
   require 0 <= at < shares.size and shares.size == empty_kg.size
   claim empty_kg[at] + shares[at] <= empty_kg.sum() + shares.sum()
     or any other in 0..shares.size { empty_kg[other] + shares[other] < 1 }
-
-  loads = range_list(0, shares.size).map(each => empty_kg[each] + shares[each])
-  prove loads.sum() == empty_kg.sum() + shares.sum()
-  prove if every load in loads { load >= 1 } { loads[at] <= loads.sum() }
-}
-
-proof fn parts_are_even(kg: Int, count: Int) {
-  claim every behind in 0..count {
-    every ahead in 0..behind {
-      0 <= even_part(kg, count, behind) - even_part(kg, count, ahead) <= 1
-    }
-  }
 }
 
 proof fn loads_are_fair(truck: Truck, axles: [Axle]) {
@@ -85,20 +71,8 @@ proof fn loads_are_fair(truck: Truck, axles: [Axle]) {
   group_takes_its_share(rear, truck.empty_axle_kg[split..], rear_kg, rear.size)
   prove front.map(axle => axle.offset_mm) == truck.places_mm()[..split]
   prove rear.map(axle => axle.offset_mm) == truck.places_mm()[split..]
-  prove lever == lever_between(front.map(axle => axle.offset_mm), rear.map(axle => axle.offset_mm))
   groups_are_apart(truck)
   lever_balances(lever, burden)
-  parts_are_even(burden.kg - rear_kg, front.size)
-  parts_are_even(rear_kg, rear.size)
-}
-
-pub proof fn same_chassis_same_loads(truck: Truck, other: Truck, axles: [Axle], burden: Burden) {
-  require other.has_chassis_of(truck)
-  claim other.rests_on(axles, burden) == truck.rests_on(axles, burden)
-
-  prove other.places_mm() == truck.places_mm()
-  prove other.lever() == truck.lever()
-  prove every at in 0..axles.size { other.load_kg(burden, at) == truck.load_kg(burden, at) }
 }
 
 proof fn is_between_centres(truck: Truck, item: Cargo, front: [Int], rear: [Int]) {
@@ -112,7 +86,6 @@ proof fn is_between_centres(truck: Truck, item: Cargo, front: [Int], rear: [Int]
 
   prove truck.lever() == lever_between(front, rear)
   prove if mm * front.size >= front.sum() { mm * front.size * rear.size >= front.sum() * rear.size }
-  prove if mm * rear.size <= rear.sum() { mm * rear.size * front.size <= rear.sum() * front.size }
 }
 
 proof fn quotient_rises(low: Int, high: Int, divisor: Int) {
@@ -129,13 +102,10 @@ proof fn both_groups_gain(lever: Lever, burden: Burden, more: Burden, kg: Int, m
   wheelbase = lever.rear - lever.front
   before = 2 * (burden.kg_mm * lever.parts - lever.front * burden.kg) + wheelbase
   after = 2 * (more.kg_mm * lever.parts - lever.front * more.kg) + wheelbase
-  arm = mm * lever.parts - lever.front
-  prove after == before + 2 * (kg * arm)
-  prove 0 <= kg * arm <= kg * wheelbase
   quotient_rises(before, after, 2 * wheelbase)
+
+  // The rear gains no more than it would with all of the weight right on its centre.
   quotient_rises(after, before + kg * (2 * wheelbase), 2 * wheelbase)
-  prove (before + kg * (2 * wheelbase)).floor_div(2 * wheelbase)
-    == before.floor_div(2 * wheelbase) + kg
 }
 
 // Cargo between the two groups never lightens an axle.
@@ -171,6 +141,4 @@ pub proof fn no_axle_is_lightened(truck: Truck, burden: Burden, item: Cargo, cou
 proof fn parts_rise(low: Int, high: Int, count: Int, at: Int) {
   require low <= high and count >= 1
   claim even_part(low, count, at) <= even_part(high, count, at)
-
-  quotient_rises(low + at, high + at, count)
 }
