@@ -14,11 +14,16 @@
 ## Rules that must always hold
 1. A truck's axle loads add up exactly to its total weight in kilograms.
 2. A bridge with no rating is never declared passable.
-3. No position of a truck bends a span more than the worst that is reported.
+3. No position of a truck bends a span more than the worst that is reported, and that worst occurs
+   under the axle and at the place that are reported.
 4. A truck is never told to cross, normally or alone, over one of the engineer's limits for that
    kind of crossing, and is never refused a crossing whose limits it meets.
 5. Any suggested unloading is checked again against every bridge on the route before it is offered.
 6. A suggestion only removes cargo that is on the truck.
+7. The axle loads balance the cargo by the lever rule.
+8. A truck gets advice for each better verdict. Unless the advice says that the search ran out of
+   steps, it offers the least unloading, or there is none.
+9. The report and the exit code say what the assessment found.
 
 ## Other rules
 - A truck that is exactly at a limit meets it.

@@ -35,8 +35,9 @@ With no file, the command reads standard input. It exits with 0 if every truck m
 perhaps alone), 1 if any may not, 2 if the plan is refused, and 3 if the output was lost.
 
 The search for the least cargo to remove stops after 1,000,000 steps, which is about a second, or
-after `--search-steps N`. That's usually enough for 20 pallets or a few stacks of sacks. Otherwise it
-offers the best that it found, checked in the same way, and says that less may be enough.
+after `--search-steps N`. That's usually enough for 20 pallets or four stacks of 100 sacks, and seldom
+for five stacks. Otherwise it offers the best that it found, checked in the same way, and says that
+less may be enough.
 
 ## The plan
 
@@ -71,21 +72,41 @@ It fails with `WouldTip` if the cargo would lift an axle. `plans.read_plan` read
 
 **Proved,** for every call of the library that returns:
 - A truck's axle loads add up exactly to its total weight in kilograms.
+- Each axle is where the spacings put it. The two groups' shares balance the cargo to within half a
+  kilogram, and the shares of a group's axles differ by at most a kilogram. A truck is refused as
+  tipping exactly when that would leave an axle with less than 1 kg.
+- No position of the truck, to any fraction of a millimetre, bends any part of the span more than the
+  reported worst. That figure is less than 0.001 kN·m above a bending that really occurs, under the
+  reported axle and within half a millimetre of the reported place.
+- A truck gets the best kind of crossing whose limits it meets, in its bending at every position, its
+  axle loads and its width. Its verdict for the route is its worst on any bridge.
 - A bridge with no rating is never declared passable. Nor is a route that has one, and no unloading
   is offered for that route.
-- With those axle loads, at no millimetre of the truck's way is any millimetre of the span bent more
-  than the reported worst.
-- A truck gets the best kind of crossing whose limits its reported bending, every axle and its width
-  all meet. Its verdict for the route is its worst on any bridge.
+- There is advice for each better verdict. The kilograms to remove are the difference between the
+  truck's weight and the lighter truck's.
+- Unless the advice says that the search ran out of steps, no smaller unloading would do, and if it
+  offers none, there is none.
+- Even if the search ran out of steps, an unloading is offered whenever the empty truck would reach
+  the goal, and crossing alone never takes more unloading than crossing normally.
+
+Once the command has read a plan, it's proved to exit with 0 only if the limits let every truck
+cross, with 1 only if they don't, and with 2 only if a truck would tip.
+
+**Where the proofs stop.** They take the model as given: a rigid truck on two groups of axles, each
+axle a point load, and the textbook's formula for a simple span. They don't show that a call returns,
+or that the search finishes within its steps. They cover the numbers that the library returns, and
+not the text that the command reads or prints.
 
 **Checked on every call,** with a proof that the check can't be skipped: an unloading only removes
 cargo that is on the truck, and the lighter truck, judged afresh on every bridge of the route, gets
 the promised crossing. Overflow is also checked at run time, and would stop the program.
 
 **Only tested:**
-- Where the axles are, how the weight is shared between them and when a truck tips, against hand
-  calculations and the balance of moments.
-- That the worst bending really occurs at the reported position, against separate statics, and that
-  it matches known moments for the HS20-44 design truck.
-- That an unloading is found if there is one, and is the least, against trying every removal.
-- Reading the plan, the report's wording and the exit codes.
+- That the model's formulas are the right ones, against hand calculations, separate statics and known
+  moments for the HS20-44 design truck.
+- That the search finishes, and how near it comes when it doesn't. On the sample loads in
+  test/stacks.py, it finishes for three and four stacks of 100 sacks, and for five and eight it
+  removes at most 2% more than the least. Nothing guarantees that for other loads.
+- That the report's verdicts, figures, reasons and counts are those of the assessment, against a
+  separate model of the report on generated plans.
+- Reading the plan, and the exit codes for a plan that can't be read and for lost output.

@@ -26,8 +26,9 @@ pub fn expected_report(truck: Truck, route: Route, clearance: Clearance) -> Text
 fn crossing_lines(truck: Truck, axles: Axles, bridge: Bridge, crossing: Crossing) -> Text {
   worst = crossing.strain.worst
   var text = "  {bridge.name}: {words(crossing.verdict)}\n"
-  text += "    worst bending {thousandths(worst.bending_knm.units)} kN·m, with axle {worst.axle + 1} "
-  text += "at {thousandths(worst.axle_at_m.units)} m of {thousandths(bridge.span_m.units)} m\n"
+  text += "    worst bending {thousandths(worst.bending_knm.units)} kN·m, "
+  text += "with axle {worst.axle + 1} at {thousandths(worst.axle_at_m.units)} m "
+  text += "of {thousandths(bridge.span_m.units)} m\n"
 
   rating = bridge.rating else return text + "    the bridge has no rating\n"
   for (kind, limits) in [("normal", rating.normal), ("alone", rating.alone)] {
