@@ -48,6 +48,13 @@ fn bending_by_statics(axles: [Axle], span_mm: Int, first_axle_mm: Int, cut_mm: I
   reaction * cut - behind_cut
 }
 
+test "a huge load on a short span is worst between two millimetres" {
+  axles = train([(0, 500_000)])
+  worst = worst_position(axles, 2.113)
+  expect worst.bending_knm == 2590.182 and worst.axle_at_m == 1.057
+  expect bending_by_statics(axles, 2113, 1057, 1057).to_fixed(1) == "2590180.9"
+}
+
 test "the reported bending occurs where it says, and no step of a roll exceeds it" (
   sketch: TruckSketch,
   length: u8,
@@ -62,8 +69,10 @@ test "the reported bending occurs where it says, and no step of a roll exceeds i
   first_axle_mm = cut_mm + axles[worst.axle].offset_mm
   expect 0 <= cut_mm <= span_mm and worst.first_axle_at_m.units == first_axle_mm
 
-  // Rounding up adds less than 1 N·m, and half a millimetre off a peak loses far less.
-  expect reported - 1.5
+  // Rounding up adds less than 1 N·m, and a weight P that is d off its peak loses Pd²/L.
+  newtons = F64(axles.sum(axle => axle.kg)) * 9.80665
+  off_peak = newtons * 0.0005 * 0.0005 / (F64(span_mm) / 1000.0)
+  expect reported - 1.000_001 - off_peak
     < bending_by_statics(axles, span_mm, first_axle_mm, cut_mm)
     <= reported + 0.000_001
   for mm in 0..span_mm + axles[axles.size - 1].offset_mm by 25 {
