@@ -58,3 +58,22 @@ test "a plan needs a bridge, and trucks that can be told apart" {
   expect refusal(truck, "") == "trucks: must have at least one truck"
   expect refusal(truck, "{truck}, {truck}") == "trucks: must all have different names"
 }
+
+fn is_accepted(first_name: Str, second_name: Str) -> Bool {
+  trucks = [first_name, second_name].map(name => truck.replace(`"lorry"`, json.quote(name)))
+  answer = refusal(truck, trucks.join(", "))
+  expect answer == "accepted" or answer == "trucks: must all have different names"
+  answer == "accepted"
+}
+
+test "two trucks whose names look the same in the report are refused" {
+  (first, second) = each(
+    ("Truck 1", "Truck 1 "),
+    ("Truck 1", "Truck\u{a0}1"),
+    ("Truck 1", "Truck 1\u{200b}"),
+    ("B\u{e9}ni", "Be\u{301}ni"),
+    ("Truck\t1", "Truck\n1"),
+  )
+
+  expect not is_accepted(first, second)
+}
