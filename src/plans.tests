@@ -77,3 +77,45 @@ test "two trucks whose names look the same in the report are refused" {
 
   expect not is_accepted(first, second)
 }
+
+// One word of a name, and how it was typed. Each row has the ways to type one word.
+data TypedWord { word: u8, spelling: u8, gap: u8 }
+
+const spellings: List<List<Text>> = [
+  ["lorry", "LORRY", "Lor\u{ad}ry", "lorry\u{200b}", "\u{feff}lorry"],
+  ["b\u{e9}ni", "be\u{301}ni", "B\u{c9}NI", "be\u{200d}\u{301}ni"],
+  ["beni", "Beni"],
+  ["1", "\u{ff11}", "1\u{fe0f}"],
+  ["11", "1\u{2060}1"],
+  ["a\tb", "a\nb", "a\u{200f}b", "a\u{fffd}b"],  // The report prints all of these alike.
+]
+
+const gaps: List<Text> = [" ", "  ", "\u{a0}", "\u{3000}", " \u{200b} "]
+
+fn TypedWord.row(self) -> Int { Int(@word) % spellings.size }
+
+fn typed_name(words: [TypedWord], is_padded: Bool) -> Text {
+  var name = ""
+  for at, word in words {
+    if at > 0 or is_padded { name += gaps[Int(word.gap) % gaps.size] }
+    name += spellings[word.row()][Int(word.spelling) % spellings[word.row()].size]
+  }
+
+  if is_padded { name + " " } else { name }
+}
+
+test "two names clash exactly when they have the same words, however those were typed" (
+  pairs: List<(TypedWord, TypedWord)>,
+  has_same_words: Bool,
+  is_padded: Bool,
+) {
+  first = pairs.map(((word, _)) => word)
+  second = pairs.map(((word, other)) => if has_same_words {
+    TypedWord { ..other, word: word.word }
+  } else {
+    other
+  })
+
+  expect is_accepted(typed_name(first, is_padded: false), typed_name(second, is_padded))
+    == (first.map(word => word.row()) != second.map(word => word.row()))
+}
