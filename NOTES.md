@@ -37,5 +37,7 @@
 - Unloading never makes a truck narrower, and never moves the cargo that stays.
 - A plan is refused whole if it has an unknown field, no truck, no bridge, or two trucks with the
   same name. A bridge may be listed twice, as on a round trip.
+- Names are the same if they differ only in case, spacing, invisible characters or how a character
+  was typed. Letters of different alphabets differ, even a Latin A and a Cyrillic one.
 - A truck whose cargo would leave an axle with less than 1 kg is taken as a mistake in the plan. The
   command then gives no verdicts at all.

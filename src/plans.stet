@@ -1,5 +1,7 @@
 // A convoy and its route, as a planner writes them in JSON.
 import json { Json }
+import printf { replace_control_chars }
+import unicode
 import ./routes { Route }
 import ./trucks { Truck }
 
@@ -16,5 +18,12 @@ Plan is Json
 pub fn read_plan(source: [u8]) -> Plan { json.decode_strict<Plan>(source) }
 
 fn has_distinct_names(trucks: [Truck]) -> Bool {
-  Set.of(trucks.map(truck => truck.name)).size == trucks.size
+  Set.of(trucks.map(truck => as_read(truck.name))).size == trucks.size
+}
+
+// What a driver reads of a name in the report. That leaves out its case, its spacing, anything
+// invisible, and how an accent or a wide character was typed.
+fn as_read(name: Str) -> Text {
+  visible = unicode.split_where(replace_control_chars(name), c => unicode.is_default_ignorable(c))
+  unicode.name_key(unicode.words(unicode.nfkc(visible.join(""))).join(" "))
 }
