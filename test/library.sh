@@ -18,3 +18,8 @@ adopt() {
 adopt demo/library.stet
 ./caller > answer.txt
 printf 'cross alone\nto cross normally, remove 2000 kg\n' | diff - answer.txt
+
+# A caller can do all that the command does, so nothing that it needs is private.
+adopt src/main.stet
+./caller "$project/demo/plan.json" > report.txt || [ $? = 1 ]
+diff "$project/demo/report.txt" report.txt
