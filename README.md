@@ -63,6 +63,9 @@ exact, lengths go up to 1,000 m, and a truck's weight up to 1,000,000,000 kg.
 
 ## The library
 
+To use it in another project, run `stet add PATH/src relief/clearance` there, where PATH is this
+folder. Then import `relief/clearance`, and other modules by names such as `relief/clearance/trucks`.
+
 Call `assess(truck, route)` in src/clearance.stet, as [demo/library.stet](demo/library.stet) does. It
 returns the axle loads, each bridge's worst position and verdict, the route's verdict, and the advice.
 It fails with `WouldTip` if the cargo would lift an axle. `plans.read_plan` reads the JSON, and

@@ -4,6 +4,8 @@
 // span, the bending under one of them is a parabola in the truck's position. So the answer is the
 // highest of those parabolas' peaks, and there's no step size that could miss it. A peak may put
 // one of its run off the span, or another axle on it, but either only makes it an underestimate.
+pub module
+
 import ./trucks { Axle, Axles }
 import ./units { KilonewtonMetres, Length, Metres }
 

@@ -1,4 +1,6 @@
 // Bridges, their engineers' limits, and the verdict on a truck.
+pub module
+
 import ./bending {
   WorstPosition, is_no_heavier, lighter_bends_less, never_bends_beyond, worst_position,
 }

@@ -1,4 +1,6 @@
 // The library's entry point, which judges a loaded truck on a route.
+pub module
+
 import ./bridges { Verdict }
 import ./routes { Route, Trip, judge_trip, may_carry }
 import ./search
@@ -22,7 +24,8 @@ pub data Advice {
 // The cargo is so far outside the axles that it would lift one off the road.
 pub data WouldTip {}
 
-pub fn assess(truck: Truck, route: Route, search_steps: Size = default_search_steps) -> Clearance {
+pub fn assess(truck: Truck, route: Route, search_steps: Size = default_search_steps) -> Clearance
+    fails WouldTip {
   claim fails == (truck.axles() is none)
   claim if succeeds { result.trip.is_of(truck, route) }
 

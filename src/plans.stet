@@ -1,4 +1,6 @@
 // A convoy and its route, as a planner writes them in JSON.
+pub module
+
 import json { Json }
 import printf { replace_control_chars }
 import unicode
@@ -15,7 +17,7 @@ pub type Convoy = List<Truck>
 Plan is Json
 
 // Unknown fields are refused, since a misspelled "count" would make a truck seem lighter.
-pub fn read_plan(source: [u8]) -> Plan { json.decode_strict<Plan>(source) }
+pub fn read_plan(source: [u8]) -> Plan fails json.Error { json.decode_strict<Plan>(source) }
 
 fn has_distinct_names(trucks: [Truck]) -> Bool {
   Set.of(trucks.map(truck => as_read(truck.name))).size == trucks.size

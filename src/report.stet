@@ -1,4 +1,6 @@
 // Words a clearance for a planner.
+pub module
+
 import printf { replace_control_chars }
 import ./bridges { Bridge, Crossing, Limit, Limits, Strain }
 import ./clearance { Advice, Clearance }

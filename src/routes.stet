@@ -1,4 +1,6 @@
 // The bridges that a convoy has to cross, taken together.
+pub module
+
 import ./bridges { Bridge, Crossing, Verdict }
 import ./trucks { Axle, Axles, Burden, Truck }
 import ./units { Length }

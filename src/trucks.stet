@@ -1,4 +1,6 @@
 // A loaded truck, and the load that it puts on each of its axles.
+pub module
+
 import ./units { Kilograms, Length, Position, max_kg, max_mm }
 
 part proofs/trucks

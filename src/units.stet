@@ -1,4 +1,5 @@
 // The quantities that a plan is made of. All are exact, so no verdict hangs on a float's rounding.
+pub module
 
 // These bounds are far beyond any truck or simple span. They keep the bending arithmetic, which
 // squares a weight times a length, within 128 bits.

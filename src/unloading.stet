@@ -1,4 +1,6 @@
 // The check that a suggestion has to pass. Only this module can make an Unloading.
+pub module
+
 import ./bridges { Verdict }
 import ./routes { Route, Trip, judge_trip, may_carry }
 import ./trucks { Axles, Cargo, Truck, burden_left }
