@@ -1,7 +1,7 @@
-import ./bridges { Bridge, Limits, Rating }
+import ./bridges { BendingLimit, Bridge, Limits, Rating }
 import ./samples { RouteSketch, TruckSketch, crate, deck, lorry, unrated }
-import ./trucks { Cargo }
-import ./units { Length, Position }
+import ./trucks { Cargo, Pieces }
+import ./units { Kilograms, Length, Position }
 
 // It has 8,000 kg on its rear axle.
 fn loaded() -> Truck { lorry([Cargo { ..crate(1000, 4), count: 6 }]) }
@@ -95,4 +95,32 @@ test "crossing alone never takes more unloading than crossing normally" (
   clearance = assess(truck, way.route_for(truck), search_steps) catch WouldTip {} { return }
   [(_, alone_kg), (_, some(normal_kg))] = clearance.kg_to_remove() else return
   expect alone_kg is some(kg) and kg <= normal_kg
+}
+
+fn sacks(count: Pieces, each_kg: Kilograms, at_m: Position) -> Cargo {
+  Cargo { name: "sacks", count, each_kg, at_m }
+}
+
+fn span(span_m: Length, bending_knm: BendingLimit, axle_kg: Kilograms) -> Bridge {
+  normal = Limits { bending_knm, axle_kg, width_m: 3 }
+  Bridge { name: "span", span_m, rating: Rating { normal } }
+}
+
+test "a search that is cut short doesn't leave a tonne of sacks behind for nothing" {
+  truck = Truck {
+    ..lorry([sacks(305, 20, 1.6), sacks(165, 20, 3.6), sacks(241, 20, 5.3), sacks(145, 25, 7.7)]),
+    axle_spacings_m: [1.9, 3.2, 1.4],
+    front_axles: 2,
+    empty_axle_kg: [3500, 3400, 2400, 2400],
+  }
+
+  // A table of every weight and moment that could be removed shows that 4,135 kg is the least.
+  route: Route = [
+    span(35, 2087, 9622),
+    span(38, 2166, 9782),
+    span(8, 236, 10_001),
+    span(6, 139, 6889),
+  ]
+  expect assess(truck, route, search_steps: 10_000).kg_to_remove()
+    == [(:cross_alone, 4135), (:cross_normally, 4135)]
 }
