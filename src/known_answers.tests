@@ -1,0 +1,71 @@
+// Builds a route around a part of a truck's cargo, so that an unloading is known to be enough, and
+// compares the advice with it. The loads have far too many choices for the search to try them all.
+// Nothing bounds a search that is cut short, so the seeds are fixed.
+import random { Rng }
+import ./bridges { Bridge, Limits, Rating }
+import ./clearance { assess }
+import ./routes { Route }
+import ./samples { lorry }
+import ./trucks { Cargo, Truck }
+import ./units { Metres }
+
+const sack_kg: List<Int> = [20, 25, 40, 50]
+
+fn draw_chassis(edit rng: Rng) -> Truck {
+  match rng.below(3) {
+    0 => Truck { ..lorry([]), axle_spacings_m: [4.5], empty_axle_kg: [4200, 2800] }
+    1 => Truck { ..lorry([]), axle_spacings_m: [3.9, 1.4], empty_axle_kg: [4400, 2300, 2300] }
+    else => Truck {
+      ..lorry([]),
+      axle_spacings_m: [1.9, 3.2, 1.4],
+      front_axles: 2,
+      empty_axle_kg: [3500, 3400, 2400, 2400],
+    }
+  }
+}
+
+// Four to ten stacks, along a bed that reaches 1.7 m past the last axle.
+fn draw_truck(edit rng: Rng) -> Truck {
+  var truck = draw_chassis(edit rng)
+  stacks = rng.between(4, 10)
+  stack_mm = (truck.axle_spacings_m.sum(spacing => spacing.units) + 500) / stacks
+  for at in 0..stacks {
+    each_kg = sack_kg[rng.below(sack_kg.size)]
+    count = rng.between(9000, 18_000) / stacks / each_kg
+    at_m = Metres.units(1200 + at * stack_mm + rng.below(stack_mm))
+    truck.cargo.push(Cargo { name: "sacks", count, each_kg, at_m })
+  }
+
+  truck
+}
+
+// A short and a long span, each of which can only just bear this truck.
+fn draw_route_for(edit rng: Rng, truck: Truck) -> Route {
+  axles = truck.axles() else panic("the truck tips")
+  [rng.between(4, 10), rng.between(11, 40)].map(metres => {
+    bridge = Bridge { name: "span", span_m: Metres.units(1000 * metres) }
+    strain = bridge.judge(axles, truck.width_m).strain
+    normal = Limits {
+      bending_knm: strain.worst.bending_knm,
+      axle_kg: strain.heaviest_axle_kg,
+      width_m: truck.width_m,
+    }
+
+    Bridge { ..bridge, rating: Rating { normal } }
+  })
+}
+
+// How many kilograms more the advice leaves behind than `lighter` does.
+fn wasted_kg(edit rng: Rng, truck: Truck, lighter: Truck) -> Int? {
+  advice = assess(truck, draw_route_for(edit rng, lighter), search_steps: 3000).advice
+  offer = try (advice.last() else return 0).unloading
+  lighter.total_kg() - offer.lighter.total_kg()
+}
+
+test "the advice keeps as much as a load that is known to cross, to within two sacks" {
+  set_time_limit(120s)
+  var rng = random.new(each(0..100))
+  truck = draw_truck(edit rng)
+  cargo = truck.cargo.map(item => Cargo { ..item, count: rng.between(item.count / 3, item.count) })
+  expect wasted_kg(edit rng, truck, Truck { ..truck, cargo }) is some(kg) and kg <= 100
+}
