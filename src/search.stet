@@ -1,11 +1,12 @@
 // Looks for the heaviest part of a truck's cargo that gets a verdict on a route. It only proposes:
 // `check_unloading` decides what is offered.
 import ./bridges { Bridge, Verdict, lighter_is_allowed }
+import ./guesses { swap_for_more }
 import ./routes { Route, axles_decide, may_carry, route_allows, route_verdict }
 import ./trucks {
   Axle, Axles, Burden, Cargo, Payload, Truck, burden_left, item_left, no_axle_is_lightened,
 }
-import ./unloading { is_enough }
+import ./unloading { check_unloading, is_enough }
 
 part proofs/search
 
@@ -63,6 +64,10 @@ pub fn propose(truck: Truck, route: Route, goal: Verdict, max_steps: Size) -> Pr
     }
 
     search.reload(order)
+  }
+
+  if search.best_removed is some(start) {
+    search.adopt(swap_for_more(truck.cargo, start, max_steps, payload => search.fits(payload)))
   }
 
   is_complete = search.try_every_choice(max_steps)
@@ -202,6 +207,19 @@ fn Search.consider(edit self, removed: [Int], kept: Payload) {
   if kept.kg > @best_kept_kg and @fits(kept) {
     @best_removed = removed
     @best_kept_kg = kept.kg
+  }
+}
+
+// Like `consider`, for a guess, which comes with no proof.
+fn Search.adopt(edit self, removed: [Int]) {
+  claim @best_kept_kg >= old @best_kept_kg
+
+  offer = check_unloading(@truck, removed, @route) else panic("a guess was refused")
+  if not offer.trip.verdict.meets(@goal) { panic("a guess missed its goal") }
+  kept_kg = offer.lighter.cargo.sum(item => item.count * item.each_kg)
+  if kept_kg > @best_kept_kg {
+    @best_removed = removed
+    @best_kept_kg = kept_kg
   }
 }
 

@@ -1,0 +1,43 @@
+// Quick ways to a good load, for cargo with too many choices to try them all. Nothing here is
+// proved, so the search checks each guess. A guess says how many pieces to remove of each item.
+import ./trucks { Cargo, Payload }
+
+// Swaps pieces that are on the truck for a greater weight of pieces that are off it, for as long as
+// some swap fits. That shifts the weight to the axles that have room for it.
+pub fn swap_for_more(
+  cargo: [Cargo],
+  take removed: List<Int>,
+  max_steps: Size,
+  fits: fn(Payload) -> Bool,
+) -> List<Int> {
+  var payload = Payload {}
+  for at, item in cargo { payload = payload.plus(item, item.count - removed[at]) }
+
+  var steps = 0, has_gained = true
+  while has_gained {
+    has_gained = false
+    for on, going_on in cargo {
+      for off, going_off in cargo {
+        var pieces_off = 0
+        loop {
+          if steps == max_steps { return removed }
+          steps += 1
+          pieces_on = pieces_off * going_off.each_kg / going_on.each_kg + 1
+          if pieces_on > removed[on] or pieces_off > going_off.count - removed[off] { break }
+
+          swapped = payload.plus(going_off, -pieces_off).plus(going_on, pieces_on)
+          if fits(swapped) {
+            removed[off] += pieces_off
+            removed[on] -= pieces_on
+            (payload, has_gained, pieces_off) = (swapped, true, 0)
+          } else {
+            // It may take a large swap to make room for one more piece.
+            pieces_off += 1 + pieces_off / 8
+          }
+        }
+      }
+    }
+  }
+
+  removed
+}
