@@ -124,3 +124,13 @@ test "a search that is cut short doesn't leave a tonne of sacks behind for nothi
   expect assess(truck, route, search_steps: 10_000).kg_to_remove()
     == [(:cross_alone, 4135), (:cross_normally, 4135)]
 }
+
+test "a search that is cut short finds the counterweight for a truck that can't cross empty" {
+  stacks: List<Position> = [4.4, 4.8, 5.2, 5.6, 6]
+  truck = Truck { ..lorry(stacks.map(at_m => sacks(60, 25, at_m))), empty_axle_kg: [4200, 2000] }
+
+  // Keeping 40 sacks at 6 m takes 500 kg off the front axle, and leaves 3,500 kg on the rear one.
+  clearance = assess(truck, [deck(3700, 3700)], search_steps: 10_000)
+  expect clearance.kg_to_remove() is [(_, some(alone_kg)), (_, some(normal_kg))]
+    and max(alone_kg, normal_kg) <= (300 - 40) * 25
+}
