@@ -69,3 +69,22 @@ test "the advice keeps as much as a load that is known to cross, to within two s
   cargo = truck.cargo.map(item => Cargo { ..item, count: rng.between(item.count / 3, item.count) })
   expect wasted_kg(edit rng, truck, Truck { ..truck, cargo }) is some(kg) and kg <= 100
 }
+
+test "so it does if the truck can't cross empty, and needs a counterweight at either end" {
+  set_time_limit(120s)
+  var rng = random.new(each(0..50))
+  is_nose_heavy = each(true, false)
+  cargo = List.filled_by(rng.between(5, 8), _ => {
+    overhang_mm = rng.between(-500, 2000)
+    at_m = Metres.units(if is_nose_heavy { 4000 + overhang_mm } else { -overhang_mm })
+    Cargo { name: "sacks", count: 30, each_kg: sack_kg[rng.below(sack_kg.size)], at_m }
+  })
+
+  truck = Truck {
+    ..lorry(cargo),
+    empty_axle_kg: if is_nose_heavy { [6000, 2000] } else { [2000, 6000] },
+  }
+
+  kept = cargo.map(item => Cargo { ..item, count: rng.below(item.count / 2) })
+  expect wasted_kg(edit rng, truck, Truck { ..truck, cargo: kept }) is some(kg) and kg <= 100
+}
