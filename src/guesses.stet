@@ -41,3 +41,24 @@ pub fn swap_for_more(
 
   removed
 }
+
+// Puts pieces on the empty truck one at a time, in this order of the items, until the load fits.
+pub fn load_until_it_fits(
+  cargo: [Cargo],
+  order: [Int],
+  max_steps: Size,
+  fits: fn(Payload) -> Bool,
+) -> List<Int>? {
+  var removed = cargo.map(item => Int(item.count)), payload = Payload {}, steps = 0
+  for at in order {
+    while removed[at] > 0 {
+      if steps == max_steps { return none }
+      steps += 1
+      removed[at] -= 1
+      payload = payload.plus(cargo[at], 1)
+      if fits(payload) { return removed }
+    }
+  }
+
+  none
+}

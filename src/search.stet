@@ -1,7 +1,7 @@
 // Looks for the heaviest part of a truck's cargo that gets a verdict on a route. It only proposes:
 // `check_unloading` decides what is offered.
 import ./bridges { Bridge, Verdict, lighter_is_allowed }
-import ./guesses { swap_for_more }
+import ./guesses { load_until_it_fits, swap_for_more }
 import ./routes { Route, axles_decide, may_carry, route_allows, route_verdict }
 import ./trucks {
   Axle, Axles, Burden, Cargo, Payload, Truck, burden_left, item_left, no_axle_is_lightened,
@@ -66,6 +66,7 @@ pub fn propose(truck: Truck, route: Route, goal: Verdict, max_steps: Size) -> Pr
     search.reload(order)
   }
 
+  if search.best_removed is none { search.find_counterweight(max_steps) }
   if search.best_removed is some(start) {
     search.adopt(swap_for_more(truck.cargo, start, max_steps, payload => search.fits(payload)))
   }
@@ -107,6 +108,17 @@ fn LoadingOrder.rank(self, item: Cargo, middle_mm: Int) -> Int {
     :rear_first => -item.at_m.units
     :middle_first => (item.at_m.units - middle_mm).abs()
     :heaviest_first => -item.each_kg
+  }
+}
+
+// A truck that is refused when it's empty may pass with cargo at one end, which lightens the other.
+// The farther out a piece is, the more it does that for its weight.
+fn Search.find_counterweight(edit self, max_steps: Size) {
+  cargo = @truck.cargo
+  front_first = indexes(cargo).sorted_by(at => cargo[at].at_m.units)
+  for order in [front_first, front_first.reversed()] {
+    guess = load_until_it_fits(cargo, order, max_steps, payload => @fits(payload))
+    if guess is some(removed) { @adopt(removed) }
   }
 }
 
