@@ -134,3 +134,18 @@ test "a search that is cut short finds the counterweight for a truck that can't 
   expect clearance.kg_to_remove() is [(_, some(alone_kg)), (_, some(normal_kg))]
     and max(alone_kg, normal_kg) <= (300 - 40) * 25
 }
+
+test "and finds one when the limits leave less room than one of the outermost sacks" {
+  cargo: List<Cargo> = [
+    sacks(30, 50, 5.049),
+    sacks(30, 20, 4.701),
+    sacks(30, 40, 5.388),
+    sacks(30, 20, 5.367),
+    sacks(30, 50, 5.484),
+  ]
+  truck = Truck { ..lorry(cargo), empty_axle_kg: [6000, 2000] }
+
+  // Of the last stack, 14 sacks are too few for the front axle, and 15 too many for the span.
+  advice = assess(truck, [span(39, 777.719, 5732)], search_steps: 3000).advice
+  expect advice[1].unloading?.lighter.total_kg() == 8000 + 740
+}

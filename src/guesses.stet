@@ -52,11 +52,18 @@ pub fn load_until_it_fits(
   var removed = cargo.map(item => Int(item.count)), payload = Payload {}, steps = 0
   for at in order {
     while removed[at] > 0 {
-      if steps == max_steps { return none }
-      steps += 1
+      // The last piece may be of any item, since the next in order could be too heavy.
+      for last in order {
+        if steps == max_steps { return none }
+        steps += 1
+        if removed[last] > 0 and fits(payload.plus(cargo[last], 1)) {
+          removed[last] -= 1
+          return removed
+        }
+      }
+
       removed[at] -= 1
       payload = payload.plus(cargo[at], 1)
-      if fits(payload) { return removed }
     }
   }
 
