@@ -35,6 +35,7 @@ type Search {
 type LoadingOrder = front_first | rear_first | middle_first | heaviest_first
 
 // This is a knapsack problem, so ruling out every better choice may take more than `max_steps`.
+// Each guess that comes before that may take as many again, but seldom needs them.
 pub fn propose(truck: Truck, route: Route, goal: Verdict, max_steps: Size) -> Proposal {
   claim if result.removed is some(removed) { is_enough(truck, removed, route, goal) }
 

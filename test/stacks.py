@@ -116,4 +116,4 @@ for count in (3, 4, 5, 8):
         assert is_complete or count > 4, case
 
         # Nothing bounds a search that is cut short. This is how near it comes on these loads.
-        assert kg == least if is_complete else kg <= least * 1.02, case
+        assert kg == least if is_complete else kg <= least + 20, case
