@@ -10,6 +10,15 @@
    parts of the group's share. Trailers and semi-trailers don't behave so, and aren't covered.
 3. **Can cargo be divided?** Only into the pieces that the planner lists, such as sacks or pallets.
    All cargo counts as equally urgent, so the aim is to remove the fewest kilograms.
+4. **How light may advice leave an axle?** SPEC.md gives no minimum, so 1 kg is enough, and advice
+   can leave a truck that can't be steered. Take a truck with axles 4 m apart, of 3,000 and 2,000 kg,
+   carrying 4,000 kg at 1 m and 5,900 kg at 6 m. For a 20 m span that bears 560 kN·m, it's told to
+   remove the 4,000 kg, which takes its front axle from 3,050 kg to 50 kg. The alternative is a
+   least front load for each truck, or a share of its weight, that advice has to keep.
+5. **Can unloading make a truck narrower?** A truck has one width, so one that is too wide because of
+   its cargo is told that no unloading helps. The alternative is a width for each item.
+6. **How long may the search take?** By default it spends a few seconds on each piece of advice that
+   it can't settle. Fewer steps would be far quicker, but would leave more pallets behind.
 
 ## Rules that must always hold
 1. A truck's axle loads add up exactly to its total weight in kilograms.
@@ -34,7 +43,7 @@
 - Even if the search runs out of steps, crossing alone never takes more unloading than crossing
   normally. An unloading that was found for one goal is also offered for the other, if it reaches
   that goal and is less.
-- Unloading never makes a truck narrower, and never moves the cargo that stays.
+- Unloading never moves the cargo that stays.
 - A plan is refused whole if it has an unknown field, no truck, no bridge, or two trucks with the
   same name. A bridge may be listed twice, as on a round trip.
 - Names are the same if they differ only in case, spacing, invisible characters or how a character

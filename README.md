@@ -34,10 +34,16 @@ Both trucks in [the demo plan](demo/plan.json) weigh 18 tonnes, and only one may
 With no file, the command reads standard input. It exits with 0 if every truck may cross (some
 perhaps alone), 1 if any may not, 2 if the plan is refused, and 3 if the output was lost.
 
-The search for the least cargo to remove stops after 1,000,000 steps, which is about a second, or
-after `--search-steps N`. That's usually enough for 20 pallets or four stacks of 100 sacks, and seldom
-for five stacks. Otherwise it offers the best that it found, checked in the same way, and says that
-less may be enough.
+The search for the least cargo to remove stops after 1,000,000 steps, or after `--search-steps N`.
+That's usually enough for 20 pallets or three stacks of sacks, often for four stacks, and seldom for
+more. Otherwise it offers the best that it found, checked in the same way, and says that less may be
+enough. Running out takes a few seconds for each piece of advice, so 20 trucks of sacks can take over
+a minute. With `--search-steps 10000` they take a second. The advice for sacks is then nearly as good,
+but for pallets it may remove a few hundred kilograms more.
+
+**Look at the axle loads in the advice before you unload.** It keeps to the bridges' limits, and
+doesn't ask whether the truck can still be steered. If heavy cargo stays behind the rear axles, it
+may leave almost no weight on the front.
 
 ## The plan
 
@@ -88,7 +94,7 @@ It fails with `WouldTip` if the cargo would lift an axle. `plans.read_plan` read
 - There is advice for each better verdict. The kilograms to remove are the difference between the
   truck's weight and the lighter truck's.
 - Unless the advice says that the search ran out of steps, no smaller unloading would do, and if it
-  offers none, there is none.
+  offers none, there is none. That takes the truck's width as fixed, even if cargo makes it wide.
 - Even if the search ran out of steps, an unloading is offered whenever the empty truck would reach
   the goal, and crossing alone never takes more unloading than crossing normally.
 
@@ -109,7 +115,10 @@ the promised crossing. Overflow is also checked at run time, and would stop the 
   moments for the HS20-44 design truck.
 - That the search finishes, and how near it comes when it doesn't. On the sample loads in
   test/stacks.py, it finishes for three and four stacks of 100 sacks, and for five and eight it
-  removes at most 2% more than the least. Nothing guarantees that for other loads.
+  removes at most 20 kg more than the least. On 200 other loads of sacks, with two to four axles, it
+  removes at most 100 kg more than an unloading that is known to work. Half of those trucks have a
+  heavy end, which may need cargo as a counterweight. Nothing guarantees that for other loads.
 - That the report's verdicts, figures, reasons and counts are those of the assessment, against a
   separate model of the report on generated plans.
-- Reading the plan, and the exit codes for a plan that can't be read and for lost output.
+- Reading the plan, telling the trucks' names apart, and the exit codes for a plan that can't be read
+  and for lost output.
