@@ -33,6 +33,7 @@
 8. A truck gets advice for each better verdict. Unless the advice says that the search ran out of
    steps, it offers the least unloading, or there is none.
 9. The report and the exit code say what the assessment found.
+10. Steering never changes a verdict, an axle load or a bending figure.
 
 ## Other rules
 - A truck that is exactly at a limit meets it.

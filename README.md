@@ -31,6 +31,11 @@ Both trucks in [the demo plan](demo/plan.json) weigh 18 tonnes, and only one may
           Mill Creek: cross alone
           Gorge: cross normally
 
+A truck can **steer** when its front group of axles bears at least 20% of its total weight, or its
+own `least_front_percent`. One that can't as it was entered gets a line under its axles, such as
+`too light in front to steer: 1,225 of 9,000 kg is under 20%`. Verdicts and exit codes speak of the
+bridges alone, so such a truck may still be told to cross.
+
 With no file, the command reads standard input. It exits with 0 if every truck may cross (some
 perhaps alone), 1 if any may not, 2 if the plan is refused, and 3 if the output was lost.
 
@@ -55,6 +60,7 @@ A plan is JSON, with a list of `trucks` and a `route` of bridges.
 | `axle_spacings_m` | The distance from each axle to the next, from front to rear. |
 | `empty_axle_kg` | The weight on each axle with no cargo, but with fuel and crew. |
 | `front_axles` | How many axles are in the front group: 1, or 2 for twin steering. The rest are the rear group. |
+| `least_front_percent` | The share of its total weight that the front group needs to steer: a whole number from 0 to 100, or 20 if left out. With 0, steering never matters. |
 | `cargo` | Items with `name`, `each_kg`, `count` (1 if left out) and `at_m`, which is how far the item's centre is behind the first axle. Only whole pieces are removed. |
 
 | A bridge's field | Meaning |
@@ -74,6 +80,7 @@ folder. Then import `relief/clearance`, and other modules by names such as `reli
 
 Call `assess(truck, route)` in src/clearance.stet, as [demo/library.stet](demo/library.stet) does. It
 returns the axle loads, each bridge's worst position and verdict, the route's verdict, and the advice.
+Its `steering` has the front group's load, the total weight, the least percentage and `can_steer()`.
 It fails with `WouldTip` if the cargo would lift an axle. `plans.read_plan` reads the JSON, and
 `report.describe` words an answer. Only src/main.stet does any input or output.
 

@@ -4,13 +4,14 @@ pub module
 import ./bridges { Verdict }
 import ./routes { Route, Trip, judge_trip, may_carry }
 import ./search
-import ./trucks { Burden, Truck }
+import ./trucks { Burden, Steering, Truck }
 import ./unloading { Unloading, check_unloading, is_enough }
 
 pub const default_search_steps = 1_000_000
 
 pub data Clearance {
   trip: Trip,            // with all of the cargo
+  steering: Steering,    // also with all of the cargo
   advice: List<Advice>,  // one for each better verdict, the nearest first
 }
 
@@ -38,6 +39,14 @@ pub fn assess(truck: Truck, route: Route, search_steps: Size = default_search_st
 
   // A truck's axle loads add up exactly to its total weight.
   claim if succeeds { result.trip.axles.sum(axle => axle.kg) == truck.total_kg() }
+
+  // It says whether the truck can steer as it was entered, and by what figures.
+  claim if succeeds {
+    result.steering.can_steer() == truck.steers_on(result.trip.axles)
+      and result.steering.front_kg == result.trip.axles[..truck.front_axles].sum(axle => axle.kg)
+      and result.steering.total_kg == truck.total_kg()
+      and result.steering.least_front_percent == truck.least_front_percent
+  }
 
   // A route with an unrated bridge is never declared passable, with or without unloading.
   claim if succeeds and route.any(bridge => bridge.rating is none) {
@@ -95,7 +104,7 @@ pub fn assess(truck: Truck, route: Route, search_steps: Size = default_search_st
     }
   }
 
-  Clearance { trip, advice }
+  Clearance { trip, steering: truck.steering(trip.axles), advice }
 }
 
 pub spec fn Advice.is_sound(self, truck: Truck, route: Route) -> Bool {

@@ -38,6 +38,19 @@ test "a truck that makes no sense is refused" {
   expect refusal(`"each_kg"`, `"cuont": 9, "each_kg"`).contains("cuont isn't allowed here")
 }
 
+test "a truck's least front share is 20%, unless it gives a whole number from 0 to 100" {
+  expect read_plan(valid).trucks[0].least_front_percent == 20
+  percent = each(0, 35, 100)
+  plan = read_plan(valid.replace(`"cargo"`, `"least_front_percent": ` + "{percent}" + `, "cargo"`))
+  expect plan.trucks[0].least_front_percent == percent
+}
+
+test "any other least front share is refused by name" {
+  value = each("101", "-1", "20.5", "1e30", `"20"`, "null", "true", "[20]")
+  expect refusal(`"cargo"`, `"least_front_percent": ` + value + `, "cargo"`)
+    .starts_with("trucks[0].least_front_percent: ")
+}
+
 test "a total weight that would overflow is refused" {
   huge = `{"name": "x", "count": 1000000000, "each_kg": 1000000000, "at_m": 0}, `
   expect refusal(`"cargo": [`, `"cargo": [` + huge.repeat(20))

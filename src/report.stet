@@ -5,16 +5,22 @@ import printf { replace_control_chars }
 import ./bridges { Bridge, Crossing, Limit, Limits, Strain }
 import ./clearance { Advice, Clearance }
 import ./routes { Route }
-import ./trucks { Axles, Truck }
+import ./trucks { Axles, Steering, Truck }
 import ./units { KilonewtonMetres, Metres }
 
 pub fn describe(truck: Truck, route: Route, clearance: Clearance) -> Text {
   trip = clearance.trip
   var text = line(0, "{truck.name}: {trip.verdict.words.upper_ascii()}")
   text += line(1, "{weights(trip.axles)}, {metres(truck.width_m)} wide")
+  if not clearance.steering.can_steer() { text += line(1, too_light(clearance.steering)) }
   for at, bridge in route { text += describe_crossing(bridge, trip.crossings[at]) }
   for advice in clearance.advice { text += describe_advice(truck, route, advice) }
   text
+}
+
+fn too_light(steering: Steering) -> Text {
+  share = "{steering.front_kg.with_commas()} of {kilograms(steering.total_kg)}"
+  "too light in front to steer: {share} is under {steering.least_front_percent}%"
 }
 
 fn describe_crossing(bridge: Bridge, crossing: Crossing) -> Text {

@@ -1,5 +1,7 @@
+import ./bridges { Rating }
 import ./clearance { assess }
 import ./samples { crate, deck, girder, lorry, unrated }
+import ./trucks { Cargo }
 
 fn report(truck: Truck, route: Route, search_steps: Size = 1000) -> Text {
   describe(truck, route, assess(truck, route, search_steps))
@@ -42,4 +44,60 @@ test "a search that was cut short says so" {
 test "a name can't forge a line" {
   truck = Truck { ..lorry([]), name: "a: CROSS NORMALLY\nb" }
   expect report(truck, [unrated()]).lines()[0].ends_with("b: DO NOT CROSS")
+}
+
+fn convoy_report(convoy: [Truck], bridge: Bridge) -> Text {
+  convoy.map(truck => report(truck, [bridge])).join("\n")
+}
+
+fn ford_bridge() -> Bridge {
+  normal = Limits { bending_knm: 560, axle_kg: 13_000, width_m: 3 }
+  rating = Rating { normal, alone: Limits { ..normal, bending_knm: 700 } }
+  Bridge { name: "Ford Bridge", span_m: 20, rating }
+}
+
+test "exactly 20% in front is enough to steer, and a truck with less is told so" {
+  rice = lorry([Cargo { name: "rice", count: 120, each_kg: 50, at_m: 4 }])
+  exact = Truck { ..rice, name: "Exact", empty_axle_kg: [2000, 2000] }
+  under = Truck { ..rice, name: "Just under", empty_axle_kg: [2000, 2001] }
+  expect convoy_report([exact, under], ford_bridge()) == """
+    Exact: CROSS NORMALLY
+      axles 2,000 + 8,000 = 10,000 kg, 2.5 m wide
+      Ford Bridge: cross normally
+        worst bending 451.891 kN·m, with axle 2 at 9.6 m of 20 m
+
+    Just under: CROSS NORMALLY
+      axles 2,000 + 8,001 = 10,001 kg, 2.5 m wide
+      too light in front to steer: 2,000 of 10,001 kg is under 20%
+      Ford Bridge: cross normally
+        worst bending 451.94 kN·m, with axle 2 at 9.6 m of 20 m
+
+    """
+}
+
+test "both axles of a twin steer count toward a truck's own least share" {
+  truck = Truck {
+    ..lorry([Cargo { name: "flour", count: 200, each_kg: 50, at_m: 5 }]),
+    name: "Twin steer",
+    axle_spacings_m: [1.8, 3, 1.4],
+    front_axles: 2,
+    empty_axle_kg: [3000, 2900, 2000, 2000],
+    least_front_percent: 35,
+  }
+
+  strict = Truck { ..truck, name: "Twin steer, strict", least_front_percent: 36 }
+  rating = Rating { normal: Limits { bending_knm: 1200, axle_kg: 9000, width_m: 3 } }
+  expect convoy_report([truck, strict], Bridge { name: "Gorge", span_m: 24, rating }) == """
+    Twin steer: CROSS NORMALLY
+      axles 3,543 + 3,444 + 6,456 + 6,457 = 19,900 kg, 2.5 m wide
+      Gorge: cross normally
+        worst bending 994.259 kN·m, with axle 3 at 11.54 m of 24 m
+
+    Twin steer, strict: CROSS NORMALLY
+      axles 3,543 + 3,444 + 6,456 + 6,457 = 19,900 kg, 2.5 m wide
+      too light in front to steer: 6,987 of 19,900 kg is under 36%
+      Gorge: cross normally
+        worst bending 994.259 kN·m, with axle 3 at 11.54 m of 24 m
+
+    """
 }

@@ -15,12 +15,20 @@ pub fn expected_report(truck: Truck, route: Route, clearance: Clearance) -> Text
   trip = clearance.trip
   var text = "{truck.name}: {words(trip.verdict).upper_ascii()}\n"
   text += "  {weighing(truck, trip.axles)}, {thousandths(truck.width_m.units)} m wide\n"
+  text += steering_line(truck, trip.axles)
   for at, bridge in route {
     text += crossing_lines(truck, trip.axles, bridge, trip.crossings[at])
   }
 
   for advice in clearance.advice { text += advice_lines(truck, route, advice) }
   text
+}
+
+fn steering_line(truck: Truck, axles: Axles) -> Text {
+  front_kg = axles.first_items(truck.front_axles).sum(axle => axle.kg)
+  (total_kg, percent) = (truck.total_kg(), truck.least_front_percent)
+  if front_kg >= (total_kg * percent).ceil_div(100) { return "" }
+  "  too light in front to steer: {front_kg} of {total_kg} kg is under {percent}%\n"
 }
 
 fn crossing_lines(truck: Truck, axles: Axles, bridge: Bridge, crossing: Crossing) -> Text {

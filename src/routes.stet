@@ -3,7 +3,7 @@ pub module
 
 import ./bridges { Bridge, Crossing, Verdict }
 import ./trucks { Axle, Axles, Burden, Truck }
-import ./units { Length }
+import ./units { Length, Percent }
 
 // A route whose bridges were left out by mistake would clear every truck.
 pub type Route = List<Bridge> where it.size > 0, "must have at least one bridge"
@@ -61,6 +61,11 @@ pub fn judge_trip(truck: Truck, route: Route) -> Trip? {
   crossings = route.map(bridge => bridge.judge(axles, truck.width_m))
   verdict = route_verdict(route, axles, truck.width_m)
   Trip { axles, crossings, verdict }
+}
+
+// Steering never changes a verdict, an axle load or a bending figure.
+pub proof fn steering_changes_no_trip(truck: Truck, least_front_percent: Percent, route: Route) {
+  claim judge_trip(Truck { ..truck, least_front_percent }, route) == judge_trip(truck, route)
 }
 
 // A truck's verdict for a route is its worst on any of the bridges.

@@ -42,13 +42,14 @@ pub data TruckSketch {
   axle_count: u8,
   front_axles: u8,
   cargo: List<CargoSketch>,
+  steering: u8,
 }
 
 pub fn TruckSketch.truck(self) -> Truck {
   axles = @axles[..2 + Int(@axle_count) % 5]
   spacings_mm = axles[1..].map(axle => 900 + 17 * Int(axle.spacing))
   bed_mm = spacings_mm.sum() + 3000
-  Truck {
+  truck = Truck {
     name: "sketch",
     width_m: 2.5,
     axle_spacings_m: spacings_mm.map(mm => Metres.units(mm)),
@@ -61,6 +62,21 @@ pub fn TruckSketch.truck(self) -> Truck {
       at_m: Metres.units(Int(item.place) * 997 % bed_mm - 1000),
     }),
   }
+
+  truck.with_steering(@steering)
+}
+
+// The least share is the usual one, none, or near enough to the truck's own to be in the way.
+fn Truck.with_steering(self, choice: u8) -> Truck {
+  axles = @axles() else return self
+  percent = 100 * axles[..@front_axles].sum(axle => axle.kg) / @total_kg()
+  least_front_percent = match choice % 4 {
+    0 => 20
+    1 => 0
+    else => (percent + Int(choice / 4) % 12 - 3).clamp(0, 100)
+  }
+
+  Truck { ..self, least_front_percent }
 }
 
 // The same truck with stacks of up to 120 sacks, in place of a few heavy pieces.
@@ -73,7 +89,7 @@ pub fn TruckSketch.with_stacks(self, stacks: [CargoSketch]) -> Truck {
     each_kg: 50 - Int(stacks[at].weight) % 31,
   })
 
-  Truck { ..truck, cargo }
+  Truck { ..truck, cargo }.with_steering(@steering)
 }
 
 // A bridge's limits are drawn near what a truck asks of it, so that any of them may be in the way.

@@ -1,7 +1,7 @@
 // A loaded truck, and the load that it puts on each of its axles.
 pub module
 
-import ./units { Kilograms, Length, Position, max_kg, max_mm }
+import ./units { Kilograms, Length, Percent, Position, max_kg, max_mm }
 
 part proofs/trucks
 
@@ -23,6 +23,7 @@ pub data Truck {
   front_axles: Int,
   empty_axle_kg: List<Kilograms>,
   cargo: List<Cargo>,
+  least_front_percent: Percent = 20,  // of its weight, which the front group needs to steer
 }
   where empty_axle_kg.size == axle_spacings_m.size + 1,
     "must have one more weight in empty_axle_kg than it has axle_spacings_m",
@@ -42,6 +43,11 @@ pub data Axle {
 // A truck's axles, from front to rear.
 pub type Axles = List<Axle> where every i in 1..it.size { it[i - 1].offset_mm <= it[i].offset_mm }
 
+// How much of a loaded truck's weight is on its front group, and how much has to be.
+pub data Steering { front_kg: Int, total_kg: Int, least_front_percent: Percent }
+
+pub fn Steering.can_steer(self) -> Bool { 100 * @front_kg >= @least_front_percent * @total_kg }
+
 pub fn Payload.plus(self, item: Cargo, count: Int) -> Payload {
   kg = count * item.each_kg
   Payload { kg: @kg + kg, kg_mm: @kg_mm + kg * item.at_m.units }
@@ -54,6 +60,7 @@ pub spec fn Truck.has_chassis_of(self, other: Truck) -> Bool {
     and @axle_spacings_m == other.axle_spacings_m
     and @front_axles == other.front_axles
     and @empty_axle_kg == other.empty_axle_kg
+    and @least_front_percent == other.least_front_percent
 }
 
 pub fn Truck.total_kg(self) -> Int {
@@ -126,6 +133,17 @@ pub fn Truck.axles_under(self, payload: Payload) -> Axles? {
   }
 
   axles
+}
+
+pub fn Truck.steering(self, axles: Axles) -> Steering {
+  require axles.size == @empty_axle_kg.size
+  claim result.can_steer() == @steers_on(axles)
+
+  Steering {
+    front_kg: axles[..@front_axles].sum(axle => axle.kg),
+    total_kg: axles.sum(axle => axle.kg),
+    least_front_percent: @least_front_percent,
+  }
 }
 
 // Whether the item is outside the two groups' centres, where it lightens the far group.
@@ -238,6 +256,13 @@ pub spec fn Truck.rests_on(self, axles: [Axle], burden: Burden) -> Bool {
 
 pub spec fn Truck.tips_under(self, burden: Burden) -> Bool {
   any at in 0..@empty_axle_kg.size { @load_kg(burden, at) < 1 }
+}
+
+// The front group bears at least the truck's least share of the weight on these axles.
+pub spec fn Truck.steers_on(self, axles: [Axle]) -> Bool {
+  axles.size == @empty_axle_kg.size
+    and 100 * axles[..@front_axles].sum(axle => axle.kg)
+      >= @least_front_percent * axles.sum(axle => axle.kg)
 }
 
 // What the two groups have gained, acting at their centres, balances the cargo.

@@ -7,6 +7,7 @@ pub const max_kg = 1_000_000_000
 pub const max_mm = 1_000_000
 
 pub type Kilograms = Int where 1 <= it <= max_kg
+pub type Percent = Int where 0 <= it <= 100
 
 // Its `units` are millimetres.
 pub type Metres = Decimal(3)
