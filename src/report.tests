@@ -101,3 +101,23 @@ test "both axles of a twin steer count toward a truck's own least share" {
 
     """
 }
+
+fn flatbed() -> Truck {
+  tank = Cargo { name: "water tank", each_kg: 4000, at_m: 1 }
+  Truck { ..lorry([tank, Cargo { name: "generator", each_kg: 5900, at_m: 6 }]), name: "Flatbed" }
+}
+
+test "the advice doesn't lift the weight off the front axle" {
+  expect report(flatbed(), [ford_bridge()]) == """
+    Flatbed: CROSS ALONE
+      axles 3,050 + 11,850 = 14,900 kg, 2.5 m wide
+      Ford Bridge: cross alone
+        worst bending 672 kN·m, with axle 2 at 9.591 m of 20 m
+        over the normal limits: bending 672 > 560 kN·m
+      To cross every bridge normally, remove 5,900 kg:
+        generator: 1 of 1 (5,900 kg each, at 6 m)
+        checked again with axles 6,000 + 3,000 = 9,000 kg:
+          Ford Bridge: cross normally
+
+    """
+}
