@@ -58,6 +58,13 @@ pub fn assess(truck: Truck, route: Route, search_steps: Size = default_search_st
     every advice in result.advice { advice.is_sound(truck, route) }
   }
 
+  // No advice leaves a truck with less than its least share of weight on the front group.
+  claim if succeeds {
+    every advice in result.advice {
+      if advice.unloading is some(offer) { truck.steers_on(offer.trip.axles) }
+    }
+  }
+
   // There is advice for each better verdict, the nearest first, and for no other.
   claim if succeeds {
     result.advice.map(advice => advice.goal) == match result.trip.verdict {

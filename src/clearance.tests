@@ -97,6 +97,25 @@ test "crossing alone never takes more unloading than crossing normally" (
   expect alone_kg is some(kg) and kg <= normal_kg
 }
 
+test "a driver who follows any advice can steer, however soon the search stops" (
+  sketch: TruckSketch,
+  has_sacks: Bool,
+  way: RouteSketch,
+  search_steps: u8,
+) {
+  truck = if has_sacks { sketch.with_stacks(sketch.cargo.first_items(8)) } else { sketch.truck() }
+  clearance = assess(truck, way.route_for(truck), search_steps) catch WouldTip {} { return }
+  for advice in clearance.advice {
+    offer = advice.unloading else continue
+    var lighter = copy truck
+    for at, count in offer.removed { lighter.cargo[at].count -= count }
+
+    axles = lighter.axles() else panic("the lighter truck tips")
+    front_kg = axles.first_items(truck.front_axles).sum(axle => axle.kg)
+    expect 100 * front_kg / lighter.total_kg() >= truck.least_front_percent
+  }
+}
+
 fn sacks(count: Pieces, each_kg: Kilograms, at_m: Position) -> Cargo {
   Cargo { name: "sacks", count, each_kg, at_m }
 }
