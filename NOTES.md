@@ -10,14 +10,9 @@
    parts of the group's share. Trailers and semi-trailers don't behave so, and aren't covered.
 3. **Can cargo be divided?** Only into the pieces that the planner lists, such as sacks or pallets.
    All cargo counts as equally urgent, so the aim is to remove the fewest kilograms.
-4. **How light may advice leave an axle?** SPEC.md gives no minimum, so 1 kg is enough, and advice
-   can leave a truck that can't be steered. Take a truck with axles 4 m apart, of 3,000 and 2,000 kg,
-   carrying 4,000 kg at 1 m and 5,900 kg at 6 m. For a 20 m span that bears 560 kN·m, it's told to
-   remove the 4,000 kg, which takes its front axle from 3,050 kg to 50 kg. The alternative is a
-   least front load for each truck, or a share of its weight, that advice has to keep.
-5. **Can unloading make a truck narrower?** A truck has one width, so one that is too wide because of
+4. **Can unloading make a truck narrower?** A truck has one width, so one that is too wide because of
    its cargo is told that no unloading helps. The alternative is a width for each item.
-6. **How long may the search take?** By default it spends a few seconds on each piece of advice that
+5. **How long may the search take?** By default it spends a few seconds on each piece of advice that
    it can't settle. Fewer steps would be far quicker, but would leave more pallets behind.
 
 ## Rules that must always hold
@@ -31,9 +26,10 @@
 6. A suggestion only removes cargo that is on the truck.
 7. The axle loads balance the cargo by the lever rule.
 8. A truck gets advice for each better verdict. Unless the advice says that the search ran out of
-   steps, it offers the least unloading, or there is none.
+   steps, it offers the least unloading that both reaches the goal and can steer, or there is none.
 9. The report and the exit code say what the assessment found.
 10. Steering never changes a verdict, an axle load or a bending figure.
+11. No advice ever leaves a truck with less than its least share of weight on the front group.
 
 ## Other rules
 - A truck that is exactly at a limit meets it.

@@ -32,9 +32,10 @@ Both trucks in [the demo plan](demo/plan.json) weigh 18 tonnes, and only one may
           Gorge: cross normally
 
 A truck can **steer** when its front group of axles bears at least 20% of its total weight, or its
-own `least_front_percent`. One that can't as it was entered gets a line under its axles, such as
-`too light in front to steer: 1,225 of 9,000 kg is under 20%`. Verdicts and exit codes speak of the
-bridges alone, so such a truck may still be told to cross.
+own `least_front_percent`. An unloading is only offered if the lighter truck can steer, so "least" and
+"no unloading" count only those. A truck that can't steer as it was entered gets a line under its
+axles, such as `too light in front to steer: 1,225 of 9,000 kg is under 20%`. Verdicts and exit codes
+speak of the bridges alone, so such a truck may still be told to cross.
 
 With no file, the command reads standard input. It exits with 0 if every truck may cross (some
 perhaps alone), 1 if any may not, 2 if the plan is refused, and 3 if the output was lost.
@@ -45,10 +46,6 @@ more. Otherwise it offers the best that it found, checked in the same way, and s
 enough. Running out takes a few seconds for each piece of advice, so 20 trucks of sacks can take over
 a minute. With `--search-steps 10000` they take a second. The advice for sacks is then nearly as good,
 but for pallets it may remove a few hundred kilograms more.
-
-**Look at the axle loads in the advice before you unload.** It keeps to the bridges' limits, and
-doesn't ask whether the truck can still be steered. If heavy cargo stays behind the rear axles, it
-may leave almost no weight on the front.
 
 ## The plan
 
@@ -100,10 +97,13 @@ It fails with `WouldTip` if the cargo would lift an axle. `plans.read_plan` read
   is offered for that route.
 - There is advice for each better verdict. The kilograms to remove are the difference between the
   truck's weight and the lighter truck's.
-- Unless the advice says that the search ran out of steps, no smaller unloading would do, and if it
-  offers none, there is none. That takes the truck's width as fixed, even if cargo makes it wide.
+- Unless the advice says that the search ran out of steps, no smaller unloading would both reach the
+  goal and leave a truck that can steer, and if it offers none, there is none. That takes the truck's
+  width as fixed, even if cargo makes it wide.
 - Even if the search ran out of steps, an unloading is offered whenever the empty truck would reach
-  the goal, and crossing alone never takes more unloading than crossing normally.
+  the goal and can steer, and crossing alone never takes more unloading than crossing normally.
+- The assessment says that a truck can steer exactly when its front group bears its least share. That
+  share never changes a verdict, an axle load or a bending figure of the truck as it was entered.
 
 Once the command has read a plan, it's proved to exit with 0 only if the limits let every truck
 cross, with 1 only if they don't, and with 2 only if a truck would tip.
@@ -115,7 +115,8 @@ not the text that the command reads or prints.
 
 **Checked on every call,** with a proof that the check can't be skipped: an unloading only removes
 cargo that is on the truck, and the lighter truck, judged afresh on every bridge of the route, gets
-the promised crossing. Overflow is also checked at run time, and would stop the program.
+the promised crossing and has at least its least share of weight on the front group. Overflow is also
+checked at run time, and would stop the program.
 
 **Only tested:**
 - That the model's formulas are the right ones, against hand calculations, separate statics and known

@@ -5,7 +5,7 @@ import ./bridges { Verdict }
 import ./routes { Route, Trip, judge_trip, may_carry }
 import ./search
 import ./trucks { Burden, Steering, Truck }
-import ./unloading { Unloading, check_unloading, is_enough }
+import ./unloading { Unloading, can_drive, check_unloading, is_enough }
 
 pub const default_search_steps = 1_000_000
 
@@ -83,12 +83,14 @@ pub fn assess(truck: Truck, route: Route, search_steps: Size = default_search_st
     }
   }
 
-  // Unless the search ran out of steps, no unloading is missed, and the one offered is the least.
+  // Unless the search ran out of steps, no unloading that reaches the goal and can steer is missed,
+  // and the one offered is the least.
   claim if succeeds {
     every advice in result.advice { advice.is_best(truck, route) }
   }
 
-  // Even if it did, an unloading is offered whenever emptying the truck would reach the goal.
+  // Even if it did, an unloading is offered whenever the empty truck would reach the goal and
+  // steer.
   claim if succeeds {
     every advice in result.advice { advice.has_fallback(truck, route) }
   }
@@ -129,7 +131,7 @@ pub spec fn Advice.is_best(self, truck: Truck, route: Route) -> Bool {
 }
 
 pub spec fn Advice.has_fallback(self, truck: Truck, route: Route) -> Bool {
-  if may_carry(truck, Burden { kg: 0, kg_mm: 0 }, route, @goal) { @unloading is not none }
+  if can_drive(truck, Burden { kg: 0, kg_mm: 0 }, route, @goal) { @unloading is not none }
 }
 
 pub spec fn Advice.is_no_worse_than(self, other: Unloading?) -> Bool {
@@ -141,6 +143,8 @@ pub spec fn Advice.is_no_worse_than(self, other: Unloading?) -> Bool {
 fn advise(truck: Truck, route: Route, goal: Verdict, search_steps: Size) -> Advice {
   claim result.goal == goal and result.is_sound(truck, route) and result.is_best(truck, route)
   claim result.has_fallback(truck, route)
+  claim if route.any(bridge => bridge.rating is none) { result.unloading is none }
+  claim if result.unloading is some(offer) { truck.steers_on(offer.trip.axles) }
 
   proposal = search.propose(truck, route, goal, search_steps)
   var advice = Advice { goal, unloading: none, is_search_complete: proposal.is_complete }

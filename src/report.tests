@@ -121,3 +121,79 @@ test "the advice doesn't lift the weight off the front axle" {
 
     """
 }
+
+test "with a least share of 0 steering never matters, and with too much no unloading will do" {
+  fussy = Truck { ..flatbed(), name: "Fussy", least_front_percent: 67 }
+  convoy = [Truck { ..flatbed(), least_front_percent: 0 }, fussy]
+  expect convoy_report(convoy, ford_bridge()) == """
+    Flatbed: CROSS ALONE
+      axles 3,050 + 11,850 = 14,900 kg, 2.5 m wide
+      Ford Bridge: cross alone
+        worst bending 672 kN·m, with axle 2 at 9.591 m of 20 m
+        over the normal limits: bending 672 > 560 kN·m
+      To cross every bridge normally, remove 4,000 kg:
+        water tank: 1 of 1 (4,000 kg each, at 1 m)
+        checked again with axles 50 + 10,850 = 10,900 kg:
+          Ford Bridge: cross normally
+
+    Fussy: CROSS ALONE
+      axles 3,050 + 11,850 = 14,900 kg, 2.5 m wide
+      too light in front to steer: 3,050 of 14,900 kg is under 67%
+      Ford Bridge: cross alone
+        worst bending 672 kN·m, with axle 2 at 9.591 m of 20 m
+        over the normal limits: bending 672 > 560 kN·m
+      No unloading lets it cross every bridge normally.
+
+    """
+}
+
+test "a truck that can't steer as it was entered is unloaded until it can" {
+  maize = Cargo { name: "maize", count: 30, each_kg: 50, at_m: 1 }
+  pump = Cargo { name: "pump", each_kg: 4000, at_m: 5.9 }
+  truck = Truck { ..lorry([maize, pump]), name: "Tail-heavy", empty_axle_kg: [2000, 1500] }
+  normal = Limits { bending_knm: 370, axle_kg: 13_000, width_m: 3 }
+  rating = Rating { normal, alone: Limits { ..normal, bending_knm: 400 } }
+  expect report(truck, [Bridge { name: "Long Span", span_m: 20, rating }]) == """
+    Tail-heavy: DO NOT CROSS
+      axles 1,225 + 7,775 = 9,000 kg, 2.5 m wide
+      too light in front to steer: 1,225 of 9,000 kg is under 20%
+      Long Span: do not cross
+        worst bending 417.6 kN·m, with axle 2 at 9.728 m of 20 m
+        over the normal limits: bending 417.6 > 370 kN·m
+        over the alone limits: bending 417.6 > 400 kN·m
+      To cross every bridge at least alone, remove 4,000 kg:
+        pump: 1 of 1 (4,000 kg each, at 5.9 m)
+        checked again with axles 3,125 + 1,875 = 5,000 kg:
+          Long Span: cross normally
+      To cross every bridge normally, remove 4,000 kg:
+        pump: 1 of 1 (4,000 kg each, at 5.9 m)
+        checked again with axles 3,125 + 1,875 = 5,000 kg:
+          Long Span: cross normally
+
+    """
+}
+
+test "steering may take more sacks off than the bridge does" {
+  rice = Cargo { name: "rice", count: 150, each_kg: 50, at_m: 4 }
+  truck = Truck { ..lorry([rice]), name: "Sacks", empty_axle_kg: [2000, 2000] }
+  normal = Limits { bending_knm: 100, axle_kg: 7500, width_m: 3 }
+  rating = Rating { normal, alone: Limits { ..normal, axle_kg: 9000 } }
+  expect report(truck, [Bridge { name: "Culvert", span_m: 3, rating }]) == """
+    Sacks: DO NOT CROSS
+      axles 2,000 + 9,500 = 11,500 kg, 2.5 m wide
+      too light in front to steer: 2,000 of 11,500 kg is under 20%
+      Culvert: do not cross
+        worst bending 69.873 kN·m, with axle 2 at 1.5 m of 3 m
+        over the normal limits: axle 9,500 > 7,500 kg
+        over the alone limits: axle 9,500 > 9,000 kg
+      To cross every bridge at least alone, remove 1,500 kg:
+        rice: 30 of 150 (50 kg each, at 4 m)
+        checked again with axles 2,000 + 8,000 = 10,000 kg:
+          Culvert: cross alone
+      To cross every bridge normally, remove 2,000 kg:
+        rice: 40 of 150 (50 kg each, at 4 m)
+        checked again with axles 2,000 + 7,500 = 9,500 kg:
+          Culvert: cross normally
+
+    """
+}

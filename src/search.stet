@@ -1,12 +1,13 @@
-// Looks for the heaviest part of a truck's cargo that gets a verdict on a route. It only proposes:
-// `check_unloading` decides what is offered.
+// Looks for the heaviest part of a truck's cargo that gets a verdict on a route, and with which it
+// can steer. It only proposes: `check_unloading` decides what is offered.
 import ./bridges { Bridge, Verdict, lighter_is_allowed }
 import ./guesses { load_until_it_fits, swap_for_more }
 import ./routes { Route, axles_decide, may_carry, route_allows, route_verdict }
 import ./trucks {
-  Axle, Axles, Burden, Cargo, Payload, Truck, burden_left, item_left, no_axle_is_lightened,
+  Axle, Axles, Burden, Cargo, Payload, Truck, axles_decide_steering, burden_left, item_left,
+  no_axle_is_lightened,
 }
-import ./unloading { check_unloading, is_enough }
+import ./unloading { can_drive, check_unloading, is_enough }
 
 part proofs/search
 
@@ -50,7 +51,7 @@ pub fn propose(truck: Truck, route: Route, goal: Verdict, max_steps: Size) -> Pr
   }
 
   // However few steps it has, it finds something if the empty truck would do.
-  claim if may_carry(truck, Burden { kg: 0, kg_mm: 0 }, route, goal) { result.removed is not none }
+  claim if can_drive(truck, Burden { kg: 0, kg_mm: 0 }, route, goal) { result.removed is not none }
 
   // No cargo needs trying if a weightless truck is refused, for its width or a missing rating.
   if not route_verdict(route, [], truck.width_m).meets(goal) {
@@ -236,19 +237,21 @@ fn Search.adopt(edit self, removed: [Int]) {
   }
 }
 
-// Whether the truck stands on all its axles, and meets the goal on the whole route.
+// Whether the truck stands on all its axles, can steer, and meets the goal on the whole route.
 fn Search.fits(edit self, payload: Payload) -> Bool {
   claim result == @aim().is_met(payload.burden())
 
   axles = @truck.axles_under(payload) else return false
   proof axles_decide(@truck, payload.burden(), axles, @route, @goal)
+  proof axles_decide_steering(@truck, payload.burden(), axles)
+  if not @truck.steering(axles).can_steer() { return false }
   if @obstacles.any(bridge => @is_refused(bridge, axles)) { return false }
   obstacle = @route.first_where(bridge => @is_refused(bridge, axles)) else return true
   @obstacles.push(obstacle)
   false
 }
 
-// A truck that tips doesn't count, since more cargo may set it down.
+// A truck that tips or can't steer doesn't count, since more cargo may mend that.
 fn Search.is_surely_overloaded(self, payload: Payload) -> Bool {
   claim if result { is_hopeless(@aim(), payload.burden()) }
 

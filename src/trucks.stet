@@ -265,6 +265,17 @@ pub spec fn Truck.steers_on(self, axles: [Axle]) -> Bool {
       >= @least_front_percent * axles.sum(axle => axle.kg)
 }
 
+pub spec fn Truck.steers_under(self, burden: Burden) -> Bool {
+  opaque
+  any axles: Axles { @rests_on(axles, burden) and @steers_on(axles) }
+}
+
+// Only one set of axles bears a burden, so those decide.
+pub proof fn axles_decide_steering(truck: Truck, burden: Burden, axles: Axles) {
+  require truck.rests_on(axles, burden)
+  claim truck.steers_under(burden) == truck.steers_on(axles)
+}
+
 // What the two groups have gained, acting at their centres, balances the cargo.
 pub spec fn Truck.is_balanced_on(self, axles: [Axle]) -> Bool {
   if axles.size != @empty_axle_kg.size { return false }

@@ -3,9 +3,9 @@ pub module
 
 import ./bridges { Verdict }
 import ./routes { Route, Trip, judge_trip, may_carry }
-import ./trucks { Axles, Cargo, Truck, burden_left }
+import ./trucks { Axles, Burden, Cargo, Truck, axles_decide_steering, burden_left }
 
-// Cargo to remove, after which a truck may cross every bridge on a route.
+// Cargo to remove, after which a truck can steer and may cross every bridge on a route.
 pub type Unloading {
   pub readonly removed: List<Int>,  // how many pieces, for each item of the truck's cargo
   pub readonly lighter: Truck,      // the truck without them
@@ -29,9 +29,14 @@ pub spec fn Unloading.clears(self, route: Route) -> Bool {
   @trip.is_of(@lighter, route) and @trip.verdict != :do_not_cross
 }
 
-// These pieces are on the truck, and without them the limits allow the goal on every bridge.
+// With this burden the truck can steer, and the limits allow the goal on every bridge.
+pub spec fn can_drive(truck: Truck, burden: Burden, route: Route, goal: Verdict) -> Bool {
+  truck.steers_under(burden) and may_carry(truck, burden, route, goal)
+}
+
+// These pieces are on the truck, and without them it can steer and reaches the goal.
 pub spec fn is_enough(truck: Truck, removed: [Int], route: Route, goal: Verdict) -> Bool {
-  truck.can_lose(removed) and may_carry(truck, truck.burden_without(removed), route, goal)
+  truck.can_lose(removed) and can_drive(truck, truck.burden_without(removed), route, goal)
 }
 
 // Works out the lighter truck's axle loads afresh, and rolls it over every bridge. That includes
@@ -42,6 +47,7 @@ pub fn check_unloading(truck: Truck, removed: [Int], route: Route) -> Unloading?
   }
 
   claim if result is some(offer) { offer.lighter.burden() == truck.burden_without(removed) }
+  claim if result is some(offer) { truck.steers_on(offer.trip.axles) }
 
   // It passes every removal that is enough, and no other.
   claim every goal: Verdict {
@@ -54,7 +60,8 @@ pub fn check_unloading(truck: Truck, removed: [Int], route: Route) -> Unloading?
   lighter = Truck { ..truck, cargo: try cargo_left(truck.cargo, removed) }
   proof lighter_truck_is_alike(truck, removed, lighter, route)
   trip = try judge_trip(lighter, route)
-  if trip.verdict == :do_not_cross { return none }
+  proof axles_decide_steering(truck, lighter.burden(), trip.axles)
+  if trip.verdict == :do_not_cross or not truck.steering(trip.axles).can_steer() { return none }
   Unloading { removed, lighter, trip }
 }
 

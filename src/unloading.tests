@@ -20,9 +20,15 @@ test "an unloading that mends one bridge and breaks another is refused" {
 }
 
 test "an unloading that would tip the truck is refused" {
-  truck = lorry([crate(1000, 0), crate(3000, 8)])
+  truck = Truck { ..lorry([crate(1000, 0), crate(3000, 8)]), least_front_percent: 0 }
   expect check_unloading(truck, [0, 0], [girder(9000)]) is not none
   expect check_unloading(truck, [1, 0], [girder(9000)]) is none
+}
+
+test "an unloading has to leave the least share in front, and exactly that is enough" {
+  truck = lorry([crate(1000, 0), crate(10_000, 4), crate(1, 4)])
+  expect check_unloading(truck, [1, 0, 0], [girder(9000)]) is none
+  expect check_unloading(truck, [1, 0, 1], [girder(9000)]) is not none
 }
 
 test "only cargo that's on the truck can be removed" {

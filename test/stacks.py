@@ -37,7 +37,7 @@ def first(low, high, is_past):
     return low
 
 
-def allowed_rear_shares(cargo_kg, route):
+def allowed_rear_shares(cargo_kg, route, percent):
     def ratio(share):
         return overload(cargo_kg, share, route)
 
@@ -45,13 +45,14 @@ def allowed_rear_shares(cargo_kg, route):
     best = first(low, high, lambda share: ratio(share + 1) >= ratio(share))
     if ratio(best) > 1:
         return range(0)
+    most_to_steer = (100 - percent) * (sum(EMPTY_KG) + cargo_kg) // 100 - EMPTY_KG[1]
     return range(
         first(low, best, lambda share: ratio(share) <= 1),
-        first(best, high + 1, lambda share: ratio(share) > 1),
+        min(first(best, high + 1, lambda share: ratio(share) > 1), most_to_steer + 1),
     )
 
 
-def least_kg(stacks, route, most_kg):
+def least_kg(stacks, route, percent, most_kg):
     """The axles feel only the cargo's weight and moment, so this lists the pairs that can go."""
     # Bit m of moments[w] is set if some sacks weigh w units, with a moment of m unit decimetres.
     moments = [1] + [0] * (most_kg // UNIT_KG)
@@ -64,7 +65,7 @@ def least_kg(stacks, route, most_kg):
     cargo_kg = sum(SACKS * each_kg for each_kg, _ in stacks)
     cargo_moment = sum(SACKS * each_kg * at_dm for each_kg, at_dm in stacks)
     for weight, reachable in enumerate(moments):
-        shares = allowed_rear_shares(cargo_kg - weight * UNIT_KG, route)
+        shares = allowed_rear_shares(cargo_kg - weight * UNIT_KG, route, percent)
         for moment, bit in enumerate(reversed(bin(reachable)[2:]) if shares else ""):
             left = cargo_moment - moment * UNIT_KG
             if bit == "1" and (2 * left + WHEELBASE_DM) // (2 * WHEELBASE_DM) in shares:
@@ -85,10 +86,10 @@ def draw(rng, count):
     return stacks, route
 
 
-def advice(stacks, route):
+def advice(stacks, route, percent):
     """The kilograms that the program says to remove, and whether its search finished."""
     truck = {
-        "name": "truck", "width_m": 2.5, "front_axles": 1,
+        "name": "truck", "width_m": 2.5, "front_axles": 1, "least_front_percent": percent,
         "axle_spacings_m": [WHEELBASE_DM / 10], "empty_axle_kg": EMPTY_KG,
         "cargo": [
             {"name": "sacks", "count": SACKS, "each_kg": each_kg, "at_m": at_dm / 10}
@@ -110,8 +111,8 @@ def advice(stacks, route):
 for count in (3, 4, 5, 8):
     for seed in range(4):
         stacks, route = draw(random.Random(100 * count + seed), count)
-        kg, is_complete = advice(stacks, route)
-        least = least_kg(stacks, route, kg)
+        kg, is_complete = advice(stacks, route, 20)
+        least = least_kg(stacks, route, 20, kg)
         case = (stacks, route, kg, least)
         assert is_complete or count > 4, case
 

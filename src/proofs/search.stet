@@ -8,7 +8,7 @@ spec data Aim { truck: Truck, route: Route, goal: Verdict }
 
 spec fn Search.aim(self) -> Aim { Aim { truck: @truck, route: @route, goal: @goal } }
 
-spec fn Aim.is_met(self, burden: Burden) -> Bool { may_carry(@truck, burden, @route, @goal) }
+spec fn Aim.is_met(self, burden: Burden) -> Bool { can_drive(@truck, burden, @route, @goal) }
 
 spec fn keeps_most(aim: Aim, best_kg: Int) -> Bool {
   every rival: List<Int> {
