@@ -24,6 +24,7 @@ type Search {
   best_kept_kg: Int = -1,
   // The bridges that have refused a load so far. Few ever do, and they're enough to prune by.
   obstacles: List<Bridge> = [],
+  most_allowed_kg: Int = -1,  // the most cargo that every bridge has allowed, steering aside
 }
   claim every bridge in @obstacles { @route.has(bridge) }
   claim if @best_removed is some(removed) {
@@ -244,11 +245,19 @@ fn Search.fits(edit self, payload: Payload) -> Bool {
   axles = @truck.axles_under(payload) else return false
   proof axles_decide(@truck, payload.burden(), axles, @route, @goal)
   proof axles_decide_steering(@truck, payload.burden(), axles)
-  if not @truck.steering(axles).can_steer() { return false }
+  can_steer = @truck.steering(axles).can_steer()
+
+  // A load that can't steer may still reveal an obstacle, but a long route is too slow to try with
+  // every one of them.
+  if not can_steer and payload.kg <= @most_allowed_kg { return false }
   if @obstacles.any(bridge => @is_refused(bridge, axles)) { return false }
-  obstacle = @route.first_where(bridge => @is_refused(bridge, axles)) else return true
-  @obstacles.push(obstacle)
-  false
+  if @route.first_where(bridge => @is_refused(bridge, axles)) is some(obstacle) {
+    @obstacles.push(obstacle)
+    return false
+  }
+
+  @most_allowed_kg = max(@most_allowed_kg, payload.kg)
+  can_steer
 }
 
 // A truck that tips or can't steer doesn't count, since more cargo may mend that.

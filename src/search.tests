@@ -41,6 +41,19 @@ test "a counterweight stays on a truck that couldn't cross empty" {
   expect removal([crate(500, 1), crate(400, 6)], [deck(2900, 2900)]) == [1, 0]
 }
 
+test "a truck that can't steer empty keeps cargo in front as ballast" {
+  cargo: List<Cargo> = [Cargo { ..crate(50, 0), count: 10 }, crate(400, 4)]
+  truck = Truck { ..lorry(cargo), empty_axle_kg: [1500, 8000] }
+  expect propose(truck, [deck(8000, 8000)], :cross_normally, each(0, 1000)).removed == [0, 1]
+}
+
+test "a bridge's limits rule out most choices, even when no load can steer" {
+  stacks = List.filled(5, Cargo { ..crate(50, 4), count: 100 })
+  truck = Truck { ..lorry(stacks), empty_axle_kg: [1500, 7000] }
+  expect propose(truck, [deck(each(6000, 7100), 9000)], :cross_normally, 1000)
+    == Proposal { removed: none, is_complete: true }
+}
+
 // Every way to remove some pieces.
 fn all_removals(cargo: [Cargo]) -> List<List<Int>> {
   var removals: List<List<Int>> = [[]]
