@@ -123,9 +123,10 @@ checked at run time, and would stop the program.
   moments for the HS20-44 design truck.
 - That the search finishes, and how near it comes when it doesn't. On the sample loads in
   test/stacks.py, it finishes for three and four stacks of 100 sacks, and for five and eight it
-  removes at most 20 kg more than the least. On 200 other loads of sacks, with two to four axles, it
-  removes at most 100 kg more than an unloading that is known to work. Half of those trucks have a
-  heavy end, which may need cargo as a counterweight. Nothing guarantees that for other loads.
+  removes at most 20 kg more than the least. On 300 other loads of sacks, with two to four axles, it
+  removes at most 100 kg more than an unloading that is known to work. A third of those trucks have
+  a heavy end, which may need cargo as a counterweight, and in another third the known load can only
+  just steer. Nothing guarantees that for other loads.
 - That the report's verdicts, figures, reasons and counts are those of the assessment, against a
   separate model of the report on generated plans.
 - Reading the plan, telling the trucks' names apart, and the exit codes for a plan that can't be read

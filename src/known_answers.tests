@@ -88,3 +88,17 @@ test "so it does if the truck can't cross empty, and needs a counterweight at ei
   kept = cargo.map(item => Cargo { ..item, count: rng.below(item.count / 2) })
   expect wasted_kg(edit rng, truck, Truck { ..truck, cargo: kept }) is some(kg) and kg <= 100
 }
+
+test "so it does if the known load can only just steer, and the empty truck perhaps not at all" {
+  set_time_limit(120s)
+  var rng = random.new(each(0..50))
+  var truck = draw_truck(edit rng)
+  is_tail_heavy = each(true, false)
+  if is_tail_heavy { truck.empty_axle_kg[truck.front_axles] += 8000 }
+
+  cargo = truck.cargo.map(item => Cargo { ..item, count: rng.between(0, item.count) })
+  lighter = Truck { ..truck, cargo }
+  steering = lighter.steering(lighter.axles() else panic("the truck tips"))
+  truck.least_front_percent = 100 * steering.front_kg / steering.total_kg
+  expect wasted_kg(edit rng, truck, lighter) is some(kg) and kg <= 100
+}

@@ -6,7 +6,7 @@ import re
 import subprocess
 
 
-def truck(name, axles, items):
+def truck(name, axles, items, **more):
     cargo = [
         {"name": f"item {i}", "each_kg": 20_000 // items + i % 3, "at_m": (150 + i * 37 % 400) / 100}
         for i in range(items)
@@ -14,6 +14,7 @@ def truck(name, axles, items):
     return {
         "name": name, "width_m": 2.5, "front_axles": 1, "cargo": cargo,
         "axle_spacings_m": [4] + [0.1] * (axles - 2), "empty_axle_kg": [6000 // axles] * axles,
+        **more,
     }
 
 
@@ -39,3 +40,4 @@ def check(trucks, bridges):
 check([truck(f"truck {i}", axles=2 + i % 4, items=10) for i in range(500)], bridges=500)
 check([truck("many items", axles=3, items=20_000)], bridges=40)
 check([truck("many axles", axles=40, items=8)], bridges=40)
+check([truck("hard to steer", axles=2, items=2000, least_front_percent=50)], bridges=500)
