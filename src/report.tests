@@ -197,3 +197,32 @@ test "steering may take more sacks off than the bridge does" {
 
     """
 }
+
+test "a truck that is too wide is told that its cargo may be why" {
+  tank = Cargo { name: "water tank", each_kg: 900, at_m: 3 }
+  wide = Truck { ..lorry([tank]), name: "Wide", width_m: 3.1 }
+  wider = Truck { ..lorry([Cargo { ..tank, name: "cabin" }]), name: "Wider", width_m: 3.6 }
+  normal = Limits { bending_knm: 560, axle_kg: 13_000, width_m: 3 }
+  rating = Rating { normal, alone: Limits { ..normal, bending_knm: 700, width_m: 3.5 } }
+  expect convoy_report([wide, wider], Bridge { name: "Bailey", span_m: 20, rating }) == """
+    Wide: CROSS ALONE
+      axles 3,225 + 2,675 = 5,900 kg, 3.1 m wide
+      Bailey: cross alone
+        worst bending 239.21 kN·m, with axle 1 at 10.907 m of 20 m
+        over the normal limits: width 3.1 > 3 m
+      No unloading lets it cross every bridge normally.
+        (width is taken as fixed: if cargo makes it wide, enter it again without that cargo)
+
+    Wider: DO NOT CROSS
+      axles 3,225 + 2,675 = 5,900 kg, 3.6 m wide
+      Bailey: do not cross
+        worst bending 239.21 kN·m, with axle 1 at 10.907 m of 20 m
+        over the normal limits: width 3.6 > 3 m
+        over the alone limits: width 3.6 > 3.5 m
+      No unloading lets it cross every bridge at least alone.
+        (width is taken as fixed: if cargo makes it wide, enter it again without that cargo)
+      No unloading lets it cross every bridge normally.
+        (width is taken as fixed: if cargo makes it wide, enter it again without that cargo)
+
+    """
+}
