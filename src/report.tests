@@ -1,7 +1,9 @@
 import ./bridges { Rating }
 import ./clearance { assess }
+import ./report_model { expected_report, without_commas }
 import ./samples { crate, deck, girder, lorry, unrated }
 import ./trucks { Cargo }
+import ./units { Kilograms, Length }
 
 fn report(truck: Truck, route: Route, search_steps: Size = 1000) -> Text {
   describe(truck, route, assess(truck, route, search_steps))
@@ -225,4 +227,30 @@ test "a truck that is too wide is told that its cargo may be why" {
         (width is taken as fixed: if cargo makes it wide, enter it again without that cargo)
 
     """
+}
+
+// Each set of limits is missing, or just narrower than the lorry, or exactly as wide.
+fn each_bridge(axle_kg: Kilograms) -> Bridge {
+  (normal_m, alone_m): (Length?, Length?) = each(
+    (none, none),
+    (2.499, none),
+    (2.5, none),
+    (none, 2.499),
+    (none, 2.5),
+    (2.499, 2.499),
+    (2.499, 2.5),
+    (2.5, 2.5),
+  )
+
+  if normal_m is none and alone_m is none { return unrated() }
+  normal = normal_m.map(width_m => Limits { bending_knm: 1000, axle_kg, width_m })
+  alone = alone_m.map(width_m => Limits { bending_knm: 1000, axle_kg, width_m })
+  Bridge { ..unrated(), name: "rated", rating: Rating { normal, alone } }
+}
+
+test "width is mentioned exactly when some bridge's limits for the goal are all too narrow" {
+  // The first bridge bears the loaded lorry, only the empty one, or neither.
+  route: Route = [each_bridge(each(4000, 3000, 2000)), each_bridge(4000)]
+  truck = lorry([crate(1000, 0)])
+  expect without_commas(report(truck, route)) == expected_report(truck, route, assess(truck, route))
 }

@@ -72,6 +72,7 @@ fn advice_lines(truck: Truck, route: Route, advice: Advice) -> Text {
   offer = advice.unloading else {
     tried = if advice.is_search_complete { "" } else { " that was tried" }
     return "  No unloading{tried} lets it cross every bridge {goal}.\n"
+      + width_line(truck, route, advice.goal)
   }
 
   var cargo = copy truck.cargo, counts = ""
@@ -97,6 +98,19 @@ fn advice_lines(truck: Truck, route: Route, advice: Advice) -> Text {
   }
 
   text
+}
+
+fn width_line(truck: Truck, route: Route, goal: Verdict) -> Text {
+  for bridge in route {
+    sets = [bridge.rating?.normal, bridge.rating?.alone]
+    widths =
+      sets.first_items(if goal == :cross_alone { 2 } else { 1 }).filter_map(set => set?.width_m)
+    if not widths.is_empty() and widths.all(width_m => truck.width_m > width_m) {
+      return "    (width is taken as fixed: if cargo makes it wide, enter it again without that cargo)\n"
+    }
+  }
+
+  ""
 }
 
 table words(verdict: Verdict) -> Str {
