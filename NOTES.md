@@ -10,9 +10,7 @@
    parts of the group's share. Trailers and semi-trailers don't behave so, and aren't covered.
 3. **Can cargo be divided?** Only into the pieces that the planner lists, such as sacks or pallets.
    All cargo counts as equally urgent, so the aim is to remove the fewest kilograms.
-4. **Can unloading make a truck narrower?** A truck has one width, so one that is too wide because of
-   its cargo is told that no unloading helps. The alternative is a width for each item.
-5. **How long may the search take?** By default it spends a few seconds on each piece of advice that
+4. **How long may the search take?** By default it spends a few seconds on each piece of advice that
    it can't settle. Fewer steps would be far quicker, but would leave more pallets behind.
 
 ## Rules that must always hold
@@ -41,6 +39,9 @@
   normally. An unloading that was found for one goal is also offered for the other, if it reaches
   that goal and is less.
 - Unloading never moves the cargo that stays.
+- Items have no widths. The line on width follows "No unloading" exactly when some bridge has limits
+  for that goal and the truck is wider than all of them, even if something else is in the way too.
+  For crossing normally those are its normal limits, and for at least alone whichever sets it has.
 - A plan is refused whole if it has an unknown field, no truck, no bridge, or two trucks with the
   same name. A bridge may be listed twice, as on a round trip.
 - Names are the same if they differ only in case, spacing, invisible characters or how a character

@@ -37,6 +37,10 @@ own `least_front_percent`. An unloading is only offered if the lighter truck can
 axles, such as `too light in front to steer: 1,225 of 9,000 kg is under 20%`. Verdicts and exit codes
 speak of the bridges alone, so such a truck may still be told to cross.
 
+A truck's **width** is taken as fixed, since a plan can't say which cargo is wide. If the truck is
+wider than all of some bridge's limits for a goal, a line after "No unloading" says so, and suggests
+entering the truck again without that cargo.
+
 With no file, the command reads standard input. It exits with 0 if every truck may cross (some
 perhaps alone), 1 if any may not, 2 if the plan is refused, and 3 if the output was lost.
 

@@ -98,6 +98,19 @@ pub fn Bridge.judge(self, axles: Axles, width_m: Length) -> Crossing {
   Crossing { verdict: @verdict(strain), strain }
 }
 
+// Whether the bridge has limits for a crossing as good as `goal`, and all are too narrow.
+pub fn Bridge.is_too_narrow(self, width_m: Length, goal: Verdict) -> Bool {
+  // Width is only blamed if no load would be allowed, though a narrower truck could be.
+  claim if result and goal != :do_not_cross {
+    @allows([], 0.001, goal) and every axles: Axles { not @allows(axles, width_m, goal) }
+  }
+
+  // An alone limit is never below the normal one, so it's the widest if it counts.
+  rating = @rating else return false
+  widest = if goal == :cross_normally { rating.normal } else { rating.alone else rating.normal }
+  widest is some(limits) and width_m > limits.width_m
+}
+
 fn heaviest_kg(axles: Axles) -> Int {
   claim every limit: Kilograms { (result <= limit) == axles.all(axle => axle.kg <= limit) }
 

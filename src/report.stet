@@ -8,6 +8,10 @@ import ./routes { Route }
 import ./trucks { Axles, Steering, Truck }
 import ./units { KilonewtonMetres, Metres }
 
+// A plan can't say which cargo is wide.
+const width_note =
+  "(width is taken as fixed: if cargo makes it wide, enter it again without that cargo)"
+
 pub fn describe(truck: Truck, route: Route, clearance: Clearance) -> Text {
   trip = clearance.trip
   var text = line(0, "{truck.name}: {trip.verdict.words.upper_ascii()}")
@@ -56,7 +60,9 @@ fn describe_advice(truck: Truck, route: Route, advice: Advice) -> Text {
   goal = if advice.goal == :cross_normally { "normally" } else { "at least alone" }
   offer = advice.unloading else {
     opening = if advice.is_search_complete { "No unloading" } else { "No unloading that was tried" }
-    return line(1, "{opening} lets it cross every bridge {goal}.")
+    refusal = line(1, "{opening} lets it cross every bridge {goal}.")
+    is_too_wide = route.any(bridge => bridge.is_too_narrow(truck.width_m, advice.goal))
+    return if is_too_wide { refusal + line(2, width_note) } else { refusal }
   }
 
   var text = line(1, "To cross every bridge {goal}, remove {kilograms(offer.removed_kg())}:")
