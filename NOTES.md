@@ -1,17 +1,7 @@
 # Notes
 
 ## Open questions for the owner
-1. **What separates "cross normally" from "cross alone"?** SPEC.md doesn't say, and the program
-   shouldn't invent a safety factor. So the engineer gives two sets of limits, both for one truck:
-   `normal`, which has to leave room for the other traffic on the span, and `alone`. Nothing is
-   added for following trucks, impact or the span's own weight.
-2. **How do more than two axles share the cargo?** Spacings alone don't settle that. A truck is
-   taken to be rigid, on a front and a rear group of axles, and the axles of a group take equal
-   parts of the group's share. Trailers and semi-trailers don't behave so, and aren't covered.
-3. **Can cargo be divided?** Only into the pieces that the planner lists, such as sacks or pallets.
-   All cargo counts as equally urgent, so the aim is to remove the fewest kilograms.
-4. **How long may the search take?** By default it spends a few seconds on each piece of advice that
-   it can't settle. Fewer steps would be far quicker, but would leave more pallets behind.
+None.
 
 ## Rules that must always hold
 1. A truck's axle loads add up exactly to its total weight in kilograms.
@@ -30,6 +20,16 @@
 11. No advice ever leaves a truck with less than its least share of weight on the front group.
 
 ## Other rules
+- The engineer gives two sets of limits, both for one truck: `normal`, which has to leave room for
+  the other traffic on the span, and `alone`. No factor is added to either.
+- A truck is rigid, on a front and a rear group of axles, and the axles of a group take equal parts
+  of the group's share. A plan can't say that a truck is a semi-trailer, so one is judged as rigid.
+- Only whole pieces are removed. All cargo is equally urgent, so the least unloading is the one with
+  the fewest kilograms.
+- The search takes up to 1,000,000 steps by default, though fewer would be far quicker.
+- A truck can steer when its front group bears at least its least share of the weight as it's then
+  loaded, compared exactly. Advice is only given for a better verdict, so a truck that can't steer
+  but may cross normally gets none.
 - A truck that is exactly at a limit meets it.
 - A rating whose `normal` limit is above its `alone` limit is refused, as they're probably swapped.
 - The rear group's share of the cargo is rounded to the nearest kilogram, and the front group takes

@@ -131,7 +131,8 @@ checked at run time, and would stop the program.
   removes at most 100 kg more than an unloading that is known to work. A third of those trucks have
   a heavy end, which may need cargo as a counterweight, and in another third the known load can only
   just steer. Nothing guarantees that for other loads.
-- That the report's verdicts, figures, reasons and counts are those of the assessment, against a
-  separate model of the report on generated plans.
+- That the report's verdicts, figures, reasons and counts are those of the assessment, and that its
+  lines on steering and width appear just when they should, against a separate model of the report on
+  generated plans.
 - Reading the plan, telling the trucks' names apart, and the exit codes for a plan that can't be read
   and for lost output.
