@@ -1,7 +1,8 @@
 # Notes
 
 ## Open questions for the owner
-None.
+1. Should `urgent` also decide what comes off a truck? Today it only decides what is placed first.
+   So an urgent piece can be taken off and left behind, while ordinary cargo stays on the same truck.
 
 ## Rules that must always hold
 1. A truck's axle loads add up exactly to its total weight in kilograms.
@@ -15,21 +16,27 @@ None.
 7. The axle loads balance the cargo by the lever rule.
 8. A truck gets advice for each better verdict. Unless the advice says that the search ran out of
    steps, it offers the least unloading that both reaches the goal and can steer, or there is none.
-9. The report and the exit code say what the assessment found.
+9. The report and the exit code say what the assessment found, or with `--reload`, the sheet.
 10. Steering never changes a verdict, an axle load or a bending figure.
 11. No advice ever leaves a truck with less than its least share of weight on the front group.
+12. Reloading loses no piece and makes none up: each is on one truck that goes, or is listed as left
+    behind.
+13. Every truck that goes has been checked again with its final load and width on every bridge,
+    reaches the goal, can steer, and overfills no place.
+14. No piece is left behind that would still fit somewhere.
+15. Without `--reload`, neither `spare` nor `urgent` changes any answer.
 
 ## Other rules
 - The engineer gives two sets of limits, both for one truck: `normal`, which has to leave room for
   the other traffic on the span, and `alone`. No factor is added to either.
 - A truck is rigid, on a front and a rear group of axles, and the axles of a group take equal parts
   of the group's share. A plan can't say that a truck is a semi-trailer, so one is judged as rigid.
-- Only whole pieces are removed. All cargo is equally urgent, so the least unloading is the one with
-  the fewest kilograms.
+- Only whole pieces are removed. The least unloading is the one with the fewest kilograms, whether or
+  not they're urgent.
 - The search takes up to 1,000,000 steps by default, though fewer would be far quicker.
 - A truck can steer when its front group bears at least its least share of the weight as it's then
   loaded, compared exactly. Advice is only given for a better verdict, so a truck that can't steer
-  but may cross normally gets none.
+  but may cross normally gets none in the report. A loading sheet does unload it.
 - A truck that is exactly at a limit meets it.
 - A rating whose `normal` limit is above its `alone` limit is refused, as they're probably swapped.
 - The rear group's share of the cargo is rounded to the nearest kilogram, and the front group takes
@@ -47,4 +54,13 @@ None.
 - Names are the same if they differ only in case, spacing, invisible characters or how a character
   was typed. Letters of different alphabets differ, even a Latin A and a Cyrillic one.
 - A truck whose cargo would leave an axle with less than 1 kg is taken as a mistake in the plan. The
-  command then gives no verdicts at all.
+  command then gives no verdicts at all, and no loading sheet.
+- A spare place has the same bounds as cargo, in kilograms and position. A plan that breaks them is
+  refused even without `--reload`.
+- The limit of 1,000,000 pieces for reloading counts all the plan's pieces, even those that stay put.
+- A piece that is put on a truck never moves again, and a truck that stays behind isn't tried with
+  another's cargo as a counterweight.
+- A sheet's "take off" lines are in the plan's order, and so is what's left behind. Its "put on" lines
+  are by place and then in the plan's order, one for each place and item, even if two places have the
+  same position. Counts of pieces have no commas, as in the report.
+- A sheet only mentions a search that ran out of steps if something comes off that truck.
