@@ -39,6 +39,14 @@ test "--search-steps limits the search" with scenarios {
   })
 }
 
+test "spare places and urgent cargo don't change the report" with scenarios {
+  with_tool(() => {
+    plain = run_command("plan.json")
+    expect run_edited(`"cargo"`, `"spare": [{"at_m": 2, "kg": 5000}], "cargo"`) == plain
+    expect run_edited(`"each_kg": 900`, `"urgent": true, "each_kg": 900`) == plain
+  })
+}
+
 test "exits with 2, and gives no verdicts, if the plan is refused" with scenarios {
   with_tool(() => {
     expect run_command("x")

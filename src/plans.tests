@@ -1,4 +1,5 @@
 import ./samples { crate, lorry }
+import ./trucks { Place }
 
 const truck = `{"name": "lorry", "width_m": 2.5, "axle_spacings_m": [4], "front_axles": 1, `
   + `"empty_axle_kg": [3000, 2000], "cargo": [{"name": "crate", "each_kg": 900, "at_m": 3.25}]}`
@@ -49,6 +50,24 @@ test "any other least front share is refused by name" {
   value = each("101", "-1", "20.5", "1e30", `"20"`, "null", "true", "[20]")
   expect refusal(`"cargo"`, `"least_front_percent": ` + value + `, "cargo"`)
     .starts_with("trucks[0].least_front_percent: ")
+}
+
+test "a truck may list spare places, and an item may be urgent" {
+  plain = read_plan(valid).trucks[0]
+  expect plain.spare.is_empty() and not plain.cargo[0].urgent
+
+  source = valid
+    .replace(`"cargo"`, `"spare": [{"at_m": -0.5, "kg": 1}], "cargo"`)
+    .replace(`"each_kg"`, `"urgent": true, "each_kg"`)
+  marked = read_plan(source).trucks[0]
+  expect marked.spare == [Place { at_m: -0.5, kg: 1 }] and marked.cargo[0].urgent
+}
+
+test "a spare place or an urgency that makes no sense is refused by name" {
+  place = each(`{"at_m": 2, "kg": 0}`, `{"at_m": 2, "kg": 1.5}`, `{"at_m": 2}`, `{"kg": 5}`)
+  expect refusal(`"cargo"`, `"spare": [` + place + `], "cargo"`).starts_with("trucks[0].spare[0].")
+  expect refusal(`"each_kg"`, `"urgent": "yes", "each_kg"`)
+    .starts_with("trucks[0].cargo[0].urgent: ")
 }
 
 test "a total weight that would overflow is refused" {

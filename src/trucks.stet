@@ -10,10 +10,14 @@ pub data Cargo {
   name: Text,
   count: Pieces = 1,
   each_kg: Kilograms,
-  at_m: Position,  // how far its centre of gravity is behind the first axle
+  at_m: Position,        // how far its centre of gravity is behind the first axle
+  urgent: Bool = false,  // if it's taken off, it gets the first choice of the spare places
 }
 
 pub type Pieces = Int where 0 <= it <= max_kg
+
+// Room for up to `kg` more cargo, which is only used when a convoy is reloaded.
+pub data Place { at_m: Position, kg: Kilograms }
 
 // A rigid truck. Its first `front_axles` axles are the front group, and the others the rear group.
 pub data Truck {
@@ -24,6 +28,7 @@ pub data Truck {
   empty_axle_kg: List<Kilograms>,
   cargo: List<Cargo>,
   least_front_percent: Percent = 20,  // of its weight, which the front group needs to steer
+  spare: List<Place> = [],
 }
   where empty_axle_kg.size == axle_spacings_m.size + 1,
     "must have one more weight in empty_axle_kg than it has axle_spacings_m",
@@ -61,6 +66,7 @@ pub spec fn Truck.has_chassis_of(self, other: Truck) -> Bool {
     and @front_axles == other.front_axles
     and @empty_axle_kg == other.empty_axle_kg
     and @least_front_percent == other.least_front_percent
+    and @spare == other.spare
 }
 
 pub fn Truck.total_kg(self) -> Int {
