@@ -22,6 +22,12 @@ pub data Advice {
   is_search_complete: Bool,
 }
 
+// The kind of crossing that a convoy is reloaded for. A better one will do too.
+pub table Goal | verdict: Verdict {
+  alone        | :cross_alone
+  normally     | :cross_normally
+}
+
 // The cargo is so far outside the axles that it would lift one off the road.
 pub data WouldTip {}
 
@@ -114,6 +120,23 @@ pub fn assess(truck: Truck, route: Route, search_steps: Size = default_search_st
   }
 
   Clearance { trip, steering: truck.steering(trip.axles), advice }
+}
+
+// The least that a truck has to give up to reach the goal and steer, which may be nothing. Where
+// `assess` has advice for that goal, this is the same.
+pub fn least_unloading(truck: Truck, route: Route, goal: Goal, search_steps: Size) -> Advice {
+  as_it_is = check_unloading(truck, List.filled(truck.cargo.size, 0), route)
+  if as_it_is is some(offer) and offer.trip.verdict.meets(goal.verdict) {
+    return Advice { goal: goal.verdict, unloading: offer, is_search_complete: true }
+  }
+
+  advice = advise(truck, route, goal.verdict, search_steps)
+  if advice.is_search_complete { return advice }
+
+  // `assess` doesn't look for a way to cross alone if the truck already may.
+  if goal == :normally and judge_trip(truck, route)?.verdict == :cross_alone { return advice }
+  other: Verdict = if goal == :alone { :cross_normally } else { :cross_alone }
+  advice.improved_by(advise(truck, route, other, search_steps).unloading)
 }
 
 pub spec fn Advice.is_sound(self, truck: Truck, route: Route) -> Bool {

@@ -168,3 +168,38 @@ test "and finds one when the limits leave less room than one of the outermost sa
   advice = assess(truck, [span(39, 777.719, 5732)], search_steps: 3000).advice
   expect advice[1].unloading?.lighter.total_kg() == 8000 + 740
 }
+
+test "a truck that reaches the goal and can steer gives up nothing, and needs no search" {
+  advice = least_unloading(loaded(), [deck(6000, 8000)], :alone, search_steps: 0)
+  expect advice.unloading?.removed_kg() == 0 and advice.is_search_complete
+}
+
+test "a truck that may cross but can't steer gives up the least that lets it" {
+  // With five crates 1,750 of 7,500 kg is in front, and with six, 1,500 of 8,000 kg.
+  truck = lorry([Cargo { ..crate(500, 6), count: 8 }])
+  advice = least_unloading(truck, [deck(9000, 9000)], each(Goal.all), search_steps: 100)
+  expect advice.unloading?.removed_kg() == 1500 and advice.is_search_complete
+}
+
+test "what a truck gives up after a search that was cut short may be the other goal's unloading" {
+  truck = lorry([crate(1500, 3), crate(2000, 1), crate(2000, 3), crate(500, 0)])
+  expect least_unloading(truck, [deck(4000, 4500)], :alone, 0).unloading?.removed_kg() == 3500
+
+  overhung = lorry([crate(1000, -1), crate(500, 0), crate(1000, 5)])
+  expect least_unloading(overhung, [deck(4000, 4250)], :normally, 0).unloading?.removed_kg() == 500
+}
+
+test "a truck gives up just what its advice says, however soon the search stops" (
+  sketch: TruckSketch,
+  has_sacks: Bool,
+  way: RouteSketch,
+  search_steps: u8,
+) {
+  truck = if has_sacks { sketch.with_stacks(sketch.cargo.first_items(8)) } else { sketch.truck() }
+  route = way.route_for(truck)
+  clearance = assess(truck, route, search_steps) catch WouldTip {} { return }
+  for advice in clearance.advice {
+    goal: Goal = if advice.goal == :cross_alone { :alone } else { :normally }
+    expect least_unloading(truck, route, goal, search_steps) == advice
+  }
+}
