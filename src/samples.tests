@@ -1,7 +1,7 @@
 // Trucks and bridges that several modules' tests share.
 import ./bridges { Bridge, Limits, Rating }
 import ./routes { Route }
-import ./trucks { Cargo, Truck }
+import ./trucks { Cargo, Place, Truck }
 import ./units { Kilograms, KilonewtonMetres, Metres, Position }
 
 pub fn crate(kg: Kilograms, at_m: Position) -> Cargo { Cargo { name: "crate", each_kg: kg, at_m } }
@@ -16,6 +16,11 @@ pub fn lorry(take cargo: List<Cargo>) -> Truck {
     empty_axle_kg: [3000, 2000],
     cargo,
   }
+}
+
+// An empty lorry with one spare place.
+pub fn flatbed(at_m: Position, kg: Kilograms) -> Truck {
+  Truck { ..lorry([]), name: "flatbed", spare: [Place { at_m, kg }] }
 }
 
 // Only its axle limits matter.
