@@ -86,6 +86,12 @@ pub fn Truck.axles(self) -> Axles? {
     if result is some(axles) { loads_are_fair(self, axles) }
   }
 
+  @axles_under(@payload())
+}
+
+pub fn Truck.payload(self) -> Payload {
+  claim result.burden() == @burden()
+
   var payload = Payload {}
   for at, item in @cargo {
     invariant payload.kg == @cargo[..at].sum(each => each.count * each.each_kg)
@@ -94,10 +100,10 @@ pub fn Truck.axles(self) -> Axles? {
     payload = payload.plus(item, item.count)
   }
 
-  @axles_under(payload)
+  payload
 }
 
-// The same, if the truck carried `payload` in place of its own cargo.
+// Its axles, if the truck carried `payload` in place of its own cargo.
 pub fn Truck.axles_under(self, payload: Payload) -> Axles? {
   claim if result is some(axles) {
     axles.sum(axle => axle.kg) == @empty_axle_kg.sum() + payload.kg
