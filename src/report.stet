@@ -1,16 +1,20 @@
-// Words a clearance for a planner.
+// Words a clearance or a loading sheet for a planner.
 pub module
 
 import printf { replace_control_chars }
 import ./bridges { Bridge, Crossing, Limit, Limits, Strain }
 import ./clearance { Advice, Clearance }
-import ./routes { Route }
-import ./trucks { Axles, Steering, Truck }
+import ./reloading { Section, Sheet }
+import ./routes { Route, Trip }
+import ./trucks { Axles, Cargo, Steering, Truck }
 import ./units { KilonewtonMetres, Metres }
+import ./unloading { Unloading }
 
 // A plan can't say which cargo is wide.
 const width_note =
   "(width is taken as fixed: if cargo makes it wide, enter it again without that cargo)"
+
+const steps_note = "(the search ran out of steps, so less may be enough)"
 
 pub fn describe(truck: Truck, route: Route, clearance: Clearance) -> Text {
   trip = clearance.trip
@@ -57,31 +61,98 @@ fn why_refused(kind: Str, limits: Limits?, strain: Strain) -> Text {
 }
 
 fn describe_advice(truck: Truck, route: Route, advice: Advice) -> Text {
-  goal = if advice.goal == :cross_normally { "normally" } else { "at least alone" }
-  offer = advice.unloading else {
-    opening = if advice.is_search_complete { "No unloading" } else { "No unloading that was tried" }
-    refusal = line(1, "{opening} lets it cross every bridge {goal}.")
-    is_too_wide = route.any(bridge => bridge.is_too_narrow(truck.width_m, advice.goal))
-    return if is_too_wide { refusal + line(2, width_note) } else { refusal }
-  }
+  offer = advice.unloading else return no_unloading(truck, route, advice)
+  removed = kilograms(offer.removed_kg())
+  var text = line(1, "To cross every bridge {goal_words(advice)}, remove {removed}:")
+  for removal in removals(truck, offer) { text += line(2, removal) }
+  if not advice.is_search_complete { text += line(2, steps_note) }
+  text += line(2, "checked again with {weights(offer.trip.axles)}:")
+  text + bridge_verdicts(3, route, offer.trip)
+}
 
-  var text = line(1, "To cross every bridge {goal}, remove {kilograms(offer.removed_kg())}:")
+fn no_unloading(truck: Truck, route: Route, advice: Advice) -> Text {
+  opening = if advice.is_search_complete { "No unloading" } else { "No unloading that was tried" }
+  refusal = line(1, "{opening} lets it cross every bridge {goal_words(advice)}.")
+  is_too_wide = route.any(bridge => bridge.is_too_narrow(truck.width_m, advice.goal))
+  if is_too_wide { refusal + line(2, width_note) } else { refusal }
+}
+
+fn goal_words(advice: Advice) -> Str {
+  if advice.goal == :cross_normally { "normally" } else { "at least alone" }
+}
+
+fn removals(truck: Truck, offer: Unloading) -> List<Text> {
+  var lines = List<Text>()
   for at, item in truck.cargo {
     if offer.removed[at] == 0 { continue }
     details = "{kilograms(item.each_kg)} each, at {metres(item.at_m)}"
-    text += line(2, "{item.name}: {offer.removed[at]} of {item.count} ({details})")
+    lines.push("{item.name}: {offer.removed[at]} of {item.count} ({details})")
   }
 
-  if not advice.is_search_complete {
-    text += line(2, "(the search ran out of steps, so less may be enough)")
-  }
+  lines
+}
 
-  text += line(2, "checked again with {weights(offer.trip.axles)}:")
+fn bridge_verdicts(depth: Size, route: Route, trip: Trip) -> Text {
+  var text = ""
   for at, bridge in route {
-    text += line(3, "{bridge.name}: {offer.trip.crossings[at].verdict.words}")
+    text += line(depth, "{bridge.name}: {trip.crossings[at].verdict.words}")
   }
 
   text
+}
+
+pub fn describe_sheet(convoy: [Truck], route: Route, sheet: Sheet) -> Text {
+  var text = ""
+  for at, truck in convoy {
+    text += describe_section(truck, convoy, route, sheet.sections[at]) + "\n"
+  }
+
+  text + describe_cargo(convoy, sheet)
+}
+
+fn describe_section(truck: Truck, convoy: [Truck], route: Route, section: Section) -> Text {
+  (some(offer), some(load)) = (section.advice.unloading, section.load) else {
+    var text = line(0, "{truck.name}: STAYS BEHIND")
+    if not section.steering.can_steer() { text += line(1, too_light(section.steering)) }
+    return text + no_unloading(truck, route, section.advice)
+  }
+
+  var steps = removals(truck, offer).map(removal => "take off {removal}")
+  if not steps.is_empty() and not section.advice.is_search_complete { steps.push(steps_note) }
+  for placement in load.put_on {
+    owner = convoy[placement.from]
+    item = owner.cargo[placement.item]
+    at = metres(truck.spare[placement.place].at_m)
+    steps.push("put on {item.name}: {placement.count} at {at} ({origin(item, owner)})")
+  }
+
+  state = if steps.is_empty() { "as it is" } else { "once reloaded" }
+  var text = line(0, "{truck.name}: {load.trip.verdict.words.upper_ascii()} {state}")
+  for step in steps { text += line(1, step) }
+  width = metres(load.loaded.width_m)
+  text += line(1, "checked again with {weights(load.trip.axles)}, {width} wide:")
+  text + bridge_verdicts(2, route, load.trip)
+}
+
+fn describe_cargo(convoy: [Truck], sheet: Sheet) -> Text {
+  var left = "", left_kg = 0
+  for from, owner in convoy {
+    for at, item in owner.cargo {
+      count = sheet.sections[from].left_behind[at]
+      if count == 0 { continue }
+      mark = if item.urgent { " URGENT" } else { "" }
+      left += line(1, "{item.name}: {count} ({origin(item, owner)}){mark}")
+      left_kg += count * item.each_kg
+    }
+  }
+
+  all_kg = convoy.sum(truck => truck.payload().kg)
+  going = "{(all_kg - left_kg).with_commas()} of {kilograms(all_kg)}"
+  line(0, "Cargo: {going} goes, and {kilograms(left_kg)} is left behind") + left
+}
+
+fn origin(item: Cargo, owner: Truck) -> Text {
+  "{kilograms(item.each_kg)} each, from {owner.name} at {metres(item.at_m)}"
 }
 
 // A name can't start a line of its own, where it could pass for a verdict.
