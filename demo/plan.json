@@ -12,7 +12,8 @@
     {
       "name": "Three-axle", "width_m": 2.5,
       "axle_spacings_m": [3.9, 1.4], "front_axles": 1, "empty_axle_kg": [4400, 2300, 2300],
-      "cargo": [{"name": "flour", "count": 360, "each_kg": 25, "at_m": 3.6}]
+      "cargo": [{"name": "flour", "count": 360, "each_kg": 25, "at_m": 3.6}],
+      "spare": [{"at_m": 2.0, "kg": 1500}]
     }
   ],
   "route": [

@@ -1,21 +1,24 @@
-// The command, which reads a plan and prints each truck's clearance.
+// The command, which reads a plan and prints each truck's clearance, or a loading sheet.
 import cli
 import io
 import system
-import ./clearance { assess, default_search_steps }
-import ./plans { read_plan }
+import ./clearance { Goal, assess, default_search_steps }
+import ./plans { Plan, read_plan }
+import ./reloading { max_pieces, reload }
 import ./report
 import ./routes { Route, may_carry }
 import ./trucks { Truck }
 
 // Judges whether each truck in a JSON plan may cross each bridge on its route. Exits with 0 if all
-// may cross, 1 if any may not, 2 if the plan is refused and 3 if the output was lost.
+// may cross, 1 if any may not, 2 if the plan is refused and 3 if the output was lost. With
+// --reload, it exits with 0 if every truck and every piece goes, and otherwise with 1.
 data Options {
   plan: cli.File?,                            // standard input if it's left out
+  reload: Goal?,                              // print a loading sheet, in place of the report
   search_steps: Size = default_search_steps,  // how long to look for the least cargo to remove
 }
 
-Options is cli.Cli { plan as "PLAN" }
+Options is cli.Cli { plan as "PLAN", reload as "--reload GOAL" }
 
 fn stop(exit_code: u8, message: Str) -> u8 {
   io.report(exit_code, "convoy: {system.unquoted_line(message)}")
@@ -25,33 +28,64 @@ spec fn may_cross(truck: Truck, route: Route) -> Bool {
   may_carry(truck, truck.burden(), route, :cross_alone)
 }
 
+spec fn is_report_code(exit_code: u8, plan: Plan) -> Bool {
+  match exit_code {
+    0 => every truck in plan.trucks { may_cross(truck, plan.route) }
+    1 => any truck in plan.trucks { not may_cross(truck, plan.route) }
+    2 => any truck in plan.trucks { truck.tips_under(truck.burden()) }
+    else => exit_code == 3
+  }
+}
+
 fn main() -> u8 {
   // A script that acts on the exit code is told just what the engineer's limits allow.
-  claim every read_plan returned plan {
-    match result {
-      0 => every truck in plan.trucks { may_cross(truck, plan.route) }
-      1 => any truck in plan.trucks { not may_cross(truck, plan.route) }
-      2 => any truck in plan.trucks { truck.tips_under(truck.burden()) }
-      else => result == 3
+  claim every cli.read<Options> returned options {
+    every read_plan returned plan {
+      if options.reload is none { is_report_code(result, plan) }
     }
   }
 
   options = cli.read<Options>("convoy") catch e { return cli.report(e) }
   source = io.reader_or_stdin(options.plan?.path()).read_all() catch e { return stop(2, "{e}") }
   plan = read_plan(source) catch e { return stop(2, "{e}") }
+  goal = options.reload else return print_report(plan, options.search_steps)
+  print_sheet(plan, goal, options.search_steps)
+}
+
+fn print_report(plan: Plan, search_steps: Size) -> u8 {
+  claim is_report_code(result, plan)
 
   var sections = List<Text>(), all_may_cross = true
   for at, truck in plan.trucks {
     invariant all_may_cross == every done in plan.trucks[..at] { may_cross(done, plan.route) }
 
-    answer = assess(truck, plan.route, options.search_steps) catch clearance.WouldTip {} {
-      return stop(2, "{truck.name}: its cargo would lift an axle off the road")
+    answer = assess(truck, plan.route, search_steps) catch clearance.WouldTip {} {
+      return refuse_tipping(truck)
     }
 
     if answer.trip.verdict == :do_not_cross { all_may_cross = false }
     sections.push(report.describe(truck, plan.route, answer))
   }
 
-  io.write_stdout(sections.join("\n")) catch e { return stop(3, "the output is incomplete: {e}") }
-  if all_may_cross { 0 } else { 1 }
+  finish(sections.join("\n"), all_may_cross)
+}
+
+fn print_sheet(plan: Plan, goal: Goal, search_steps: Size) -> u8 {
+  sheet = reload(plan.trucks, plan.route, goal, search_steps) catch refusal {
+    return match refusal {
+      :too_many_pieces => stop(2, "can't reload more than {max_pieces.with_commas()} pieces")
+      :would_tip(at) => refuse_tipping(plan.trucks[at])
+    }
+  }
+
+  finish(report.describe_sheet(plan.trucks, plan.route, sheet), sheet.leaves_nothing())
+}
+
+fn refuse_tipping(truck: Truck) -> u8 {
+  stop(2, "{truck.name}: its cargo would lift an axle off the road")
+}
+
+fn finish(output: Str, all_go: Bool) -> u8 {
+  io.write_stdout(output) catch e { return stop(3, "the output is incomplete: {e}") }
+  if all_go { 0 } else { 1 }
 }

@@ -1,19 +1,19 @@
 // These tests run the real main on a simulated machine.
 import json
 import server/scenarios { CommandResult, run_command, start_command }
-import ./plans { Plan }
 import ./report_model { expected_report, without_commas }
 import ./samples { RouteSketch, TruckSketch }
 
 const demo: [u8] = embed "../demo/plan.json"
+const demo_sheet: [u8] = embed "../demo/sheet.txt"
 
 fn with_tool(scene: fn()) {
   scenarios.run(main, autostart: false, files: [("plan.json", demo.utf8_lossy())], scene)
 }
 
 // Runs the demo plan with one edit.
-fn run_edited(from: Str, to: Str) -> CommandResult {
-  run_command("", input: demo.utf8_lossy().replace(from, to))
+fn run_edited(from: Str, to: Str, args: Str = "") -> CommandResult {
+  run_command(args, input: demo.utf8_lossy().replace(from, to))
 }
 
 test "exits with 1 if any truck may not cross" with scenarios {
@@ -42,7 +42,7 @@ test "--search-steps limits the search" with scenarios {
 test "spare places and urgent cargo don't change the report" with scenarios {
   with_tool(() => {
     plain = run_command("plan.json")
-    expect run_edited(`"cargo"`, `"spare": [{"at_m": 2, "kg": 5000}], "cargo"`) == plain
+    expect run_edited(`[{"at_m": 2.0, "kg": 1500}]`, "[]") == plain
     expect run_edited(`"each_kg": 900`, `"urgent": true, "each_kg": 900`) == plain
   })
 }
@@ -63,9 +63,41 @@ test "exits with 2, and gives no verdicts, if the plan is refused" with scenario
   })
 }
 
+test "--reload prints a sheet, and exits with 0 only if everything goes" with scenarios {
+  with_tool(() => {
+    expect run_command("plan.json --reload alone")
+      == CommandResult { exit_code: 0, stdout: demo_sheet.utf8_lossy() }
+
+    run = run_command("plan.json --reload normally")
+    expect run.exit_code == 1 and run.stderr == ""
+    expect run.stdout.starts_with("Two-axle: CROSS NORMALLY once reloaded\n")
+  })
+}
+
+test "--reload needs one of the two goals" with scenarios {
+  with_tool(() => {
+    run = run_command(each("plan.json --reload", "plan.json --reload do_not_cross"))
+    expect run.exit_code == 2 and run.stdout == ""
+  })
+}
+
+test "--reload refuses a truck that would tip, and over a million pieces" with scenarios {
+  with_tool(() => {
+    expect run_edited(`"at_m": 3.6`, `"at_m": 36`, "--reload alone") == CommandResult {
+      exit_code: 2,
+      stderr: "convoy: Three-axle: its cargo would lift an axle off the road\n",
+    }
+
+    (from, to) = (`"count": 360`, `"count": 1000000`)
+    expect run_edited(from, to, "--reload alone")
+      == CommandResult { exit_code: 2, stderr: "convoy: can't reload more than 1,000,000 pieces\n" }
+    expect run_edited(from, to).exit_code == 1
+  })
+}
+
 test "exits with 3 if the output is lost" with scenarios {
   with_tool(() => {
-    process = start_command("plan.json")
+    process = start_command(each("plan.json", "plan.json --reload alone"))
     process.close_output()
     expect process.wait_for_exit(1m) == 3
   })

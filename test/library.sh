@@ -23,3 +23,5 @@ printf 'cross alone\nto cross normally, remove 2000 kg\n' | diff - answer.txt
 adopt src/main.stet
 ./caller "$project/demo/plan.json" > report.txt || [ $? = 1 ]
 diff "$project/demo/report.txt" report.txt
+./caller "$project/demo/plan.json" --reload alone > sheet.txt
+diff "$project/demo/sheet.txt" sheet.txt

@@ -11,3 +11,6 @@ for operand in plan.json ""; do
   diff "$demo/report.txt" report.txt
   [ "$code" = 1 ] || { echo "expected exit code 1, but got $code"; exit 1; }
 done
+
+"$PROGRAM" plan.json --reload alone > sheet.txt
+diff "$demo/sheet.txt" sheet.txt
