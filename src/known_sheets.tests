@@ -1,0 +1,243 @@
+// The owner's worked examples of reloading. The demo plan is another, in main.tests.
+import ./bridges { BendingLimit, Bridge, Limits, Rating }
+import ./clearance { Goal }
+import ./reloading { reload }
+import ./report { describe_sheet }
+import ./routes { Route }
+import ./samples { lorry }
+import ./trucks { Cargo, Pieces, Place, Truck }
+import ./units { Kilograms, Length, Position }
+
+fn item(name: Str, count: Pieces, each_kg: Kilograms, at_m: Position) -> Cargo {
+  Cargo { name, count, each_kg, at_m }
+}
+
+fn urgent(cargo: Cargo) -> Cargo { Cargo { ..cargo, urgent: true } }
+fn place(at_m: Position, kg: Kilograms) -> Place { Place { at_m, kg } }
+
+fn truck(name: Str, take cargo: List<Cargo>, take spare: List<Place> = []) -> Truck {
+  Truck { ..lorry(cargo), name, spare }
+}
+
+fn limits(bending_knm: BendingLimit, axle_kg: Kilograms, width_m: Length = 3) -> Limits {
+  Limits { bending_knm, axle_kg, width_m }
+}
+
+fn bridge(name: Str, span_m: Length, normal: Limits, alone: Limits? = none) -> Bridge {
+  Bridge { name, span_m, rating: Rating { normal, alone } }
+}
+
+fn sheet(convoy: [Truck], route: Route, goal: Goal, all_go: Bool) -> Text {
+  answer = reload(convoy, route, goal)
+  expect answer.leaves_nothing() == all_go
+  describe_sheet(convoy, route, answer)
+}
+
+test "a piece is moved on its own truck, though another has room" {
+  convoy: List<Truck> = [
+    truck("Lead", [], [place(2, 3000)]),
+    Truck {
+      ..truck(
+        "Second",
+        [item("rice", 60, 50, 1.6), item("pump", 1, 1100, 6)],
+        [place(5, 2000), place(3, 2000)],
+      ),
+      empty_axle_kg: [2500, 2500],
+    },
+  ]
+
+  route: Route = [bridge("Culvert", 6, limits(500, 4800), limits(600, 5500))]
+  expect sheet(convoy, route, :normally, all_go: true) == """
+    Lead: CROSS NORMALLY as it is
+      checked again with axles 3,000 + 2,000 = 5,000 kg, 2.5 m wide:
+        Culvert: cross normally
+
+    Second: CROSS NORMALLY once reloaded
+      take off pump: 1 of 1 (1,100 kg each, at 6 m)
+      put on pump: 1 at 3 m (1,100 kg each, from Second at 6 m)
+      checked again with axles 4,575 + 4,525 = 9,100 kg, 2.5 m wide:
+        Culvert: cross normally
+
+    Cargo: 4,100 of 4,100 kg goes, and 0 kg is left behind
+
+    """
+}
+
+test "urgent pieces are placed first, and marked if they're left" {
+  convoy: List<Truck> = [
+    Truck {
+      ..truck("Heavy", [
+        item("maize", 10, 50, 2),
+        item("pump", 1, 400, 2),
+        urgent(item("cholera kits", 4, 45, 2)),
+        urgent(item("clinic tent", 1, 900, 2)),
+      ]),
+      empty_axle_kg: [3000, 6500],
+    },
+    truck("Light", [item("soap", 20, 25, 2)], [place(2, 700)]),
+  ]
+
+  route: Route = [bridge("Culvert", 6, limits(500, 6000))]
+  expect sheet(convoy, route, :normally, all_go: false) == """
+    Heavy: STAYS BEHIND
+      No unloading lets it cross every bridge normally.
+
+    Light: CROSS NORMALLY once reloaded
+      put on maize: 2 at 2 m (50 kg each, from Heavy at 2 m)
+      put on pump: 1 at 2 m (400 kg each, from Heavy at 2 m)
+      put on cholera kits: 4 at 2 m (45 kg each, from Heavy at 2 m)
+      checked again with axles 3,590 + 2,590 = 6,180 kg, 2.5 m wide:
+        Culvert: cross normally
+
+    Cargo: 1,180 of 2,480 kg goes, and 1,300 kg is left behind
+      maize: 8 (50 kg each, from Heavy at 2 m)
+      clinic tent: 1 (900 kg each, from Heavy at 2 m) URGENT
+
+    """
+}
+
+test "a stack is spread over several trucks and places" {
+  convoy: List<Truck> = [
+    truck("A", [item("rice", 200, 50, 2.5)]),
+    truck("B", [item("flour", 200, 25, 2.5)], [place(2, 5000)]),
+    truck("C", [item("beans", 40, 50, 2.5)], [place(1.5, 500), place(3, 4000)]),
+    truck("D", [], [place(2, 4000)]),
+  ]
+
+  route: Route = [
+    bridge("Culvert", 6, limits(500, 12000), limits(600, 13000)),
+    bridge("Bailey", 20, limits(400, 12000), limits(470, 13000)),
+  ]
+  expect sheet(convoy, route, :alone, all_go: true) == """
+    A: CROSS ALONE once reloaded
+      take off rice: 67 of 200 (50 kg each, at 2.5 m)
+      checked again with axles 5,494 + 6,156 = 11,650 kg, 2.5 m wide:
+        Culvert: cross normally
+        Bailey: cross alone
+
+    B: CROSS ALONE once reloaded
+      put on rice: 35 at 2 m (50 kg each, from A at 2.5 m)
+      checked again with axles 5,750 + 6,000 = 11,750 kg, 2.5 m wide:
+        Culvert: cross normally
+        Bailey: cross alone
+
+    C: CROSS NORMALLY once reloaded
+      put on rice: 10 at 1.5 m (50 kg each, from A at 2.5 m)
+      put on rice: 22 at 3 m (50 kg each, from A at 2.5 m)
+      checked again with axles 4,337 + 4,263 = 8,600 kg, 2.5 m wide:
+        Culvert: cross normally
+        Bailey: cross normally
+
+    D: CROSS NORMALLY as it is
+      checked again with axles 3,000 + 2,000 = 5,000 kg, 2.5 m wide:
+        Culvert: cross normally
+        Bailey: cross normally
+
+    Cargo: 17,000 of 17,000 kg goes, and 0 kg is left behind
+
+    """
+}
+
+test "a second round places a piece that needed a counterweight" {
+  convoy: List<Truck> = [
+    Truck {
+      ..truck("Tanker", [item("generator", 1, 2000, 2), item("rice", 10, 50, 2)]),
+      empty_axle_kg: [4000, 9000],
+    },
+    Truck { ..truck("Flatbed", [], [place(1, 500), place(6, 2000)]), empty_axle_kg: [2200, 2000] },
+  ]
+
+  route: Route = [bridge("Culvert", 6, limits(500, 8000))]
+  expect sheet(convoy, route, :normally, all_go: false) == """
+    Tanker: STAYS BEHIND
+      No unloading lets it cross every bridge normally.
+
+    Flatbed: CROSS NORMALLY once reloaded
+      put on rice: 10 at 1 m (50 kg each, from Tanker at 2 m)
+      put on generator: 1 at 6 m (2,000 kg each, from Tanker at 2 m)
+      checked again with axles 1,575 + 5,125 = 6,700 kg, 2.5 m wide:
+        Culvert: cross normally
+
+    Cargo: 2,500 of 2,500 kg goes, and 0 kg is left behind
+
+    """
+}
+
+test "a truck that takes a piece takes on the width of that piece's truck" {
+  convoy: List<Truck> = [
+    Truck { ..truck("Wide", [item("water tank", 1, 800, 2)]), width_m: 3.1 },
+    Truck { ..truck("Full", [item("rice", 100, 50, 4)]), width_m: 2.6 },
+    Truck { ..truck("Narrow", [], [place(2, 5000)]), width_m: 2.4 },
+  ]
+
+  route: Route = [bridge("Truss", 12, limits(600, 6000, 2.5), limits(700, 6500))]
+  expect sheet(convoy, route, :alone, all_go: false) == """
+    Wide: STAYS BEHIND
+      No unloading lets it cross every bridge at least alone.
+        (width is taken as fixed: if cargo makes it wide, enter it again without that cargo)
+
+    Full: CROSS ALONE once reloaded
+      take off rice: 10 of 100 (50 kg each, at 4 m)
+      checked again with axles 3,000 + 6,500 = 9,500 kg, 2.6 m wide:
+        Truss: cross alone
+
+    Narrow: CROSS ALONE once reloaded
+      put on rice: 10 at 2 m (50 kg each, from Full at 4 m)
+      checked again with axles 3,250 + 2,250 = 5,500 kg, 2.6 m wide:
+        Truss: cross alone
+
+    Cargo: 5,000 of 5,800 kg goes, and 800 kg is left behind
+      water tank: 1 (800 kg each, from Wide at 2 m)
+
+    """
+}
+
+test "a truck that can't steer is unloaded, or else stays behind" {
+  convoy: List<Truck> = [
+    truck("Tail heavy", [item("cement", 8, 500, 6)]),
+    Truck {
+      ..truck("Crane", [item("tools", 2, 100, 3)], [place(0, 3000)]),
+      empty_axle_kg: [1000, 6000],
+    },
+  ]
+
+  route: Route = [bridge("Culvert", 6, limits(500, 9000), limits(600, 10000))]
+  expect sheet(convoy, route, :normally, all_go: false) == """
+    Tail heavy: CROSS NORMALLY once reloaded
+      take off cement: 3 of 8 (500 kg each, at 6 m)
+      checked again with axles 1,750 + 5,750 = 7,500 kg, 2.5 m wide:
+        Culvert: cross normally
+
+    Crane: STAYS BEHIND
+      too light in front to steer: 1,050 of 7,200 kg is under 20%
+      No unloading lets it cross every bridge normally.
+
+    Cargo: 2,500 of 4,200 kg goes, and 1,700 kg is left behind
+      cement: 3 (500 kg each, from Tail heavy at 6 m)
+      tools: 2 (100 kg each, from Crane at 3 m)
+
+    """
+}
+
+test "an unrated bridge keeps everything behind" {
+  convoy: List<Truck> = [
+    truck("A", [urgent(item("vaccines", 3, 20, 2))]),
+    truck("B", [], [place(2, 1000)]),
+  ]
+
+  route: Route = [
+    bridge("Culvert", 6, limits(500, 9000), limits(600, 10000)),
+    Bridge { name: "Timber", span_m: 8 },
+  ]
+  expect sheet(convoy, route, :alone, all_go: false) == """
+    A: STAYS BEHIND
+      No unloading lets it cross every bridge at least alone.
+
+    B: STAYS BEHIND
+      No unloading lets it cross every bridge at least alone.
+
+    Cargo: 0 of 60 kg goes, and 60 kg is left behind
+      vaccines: 3 (20 kg each, from A at 2 m) URGENT
+
+    """
+}
