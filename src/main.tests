@@ -1,8 +1,10 @@
 // These tests run the real main on a simulated machine.
 import json
+import random
 import server/scenarios { CommandResult, run_command, start_command }
 import ./report_model { expected_report, without_commas }
-import ./samples { RouteSketch, TruckSketch }
+import ./samples { RouteSketch, TruckSketch, drawn_convoy, drawn_route }
+import ./sheet_model { expected_sheet }
 
 const demo: [u8] = embed "../demo/plan.json"
 const demo_sheet: [u8] = embed "../demo/sheet.txt"
@@ -139,6 +141,27 @@ test "the report and the exit code are those of each truck's assessment" (
   })
 }
 
+test "the sheet and the exit code are those of placing one piece at a time" (seed: u64)
+    with scenarios {
+  with_tool(() => {
+    var rng = random.new(seed)
+    for _ in 0..5 {
+      (convoy, route) = (drawn_convoy(edit rng), drawn_route(edit rng))
+      (goal, search_steps) = (Goal.all[rng.below(2)], [3, 1000][rng.below(2)])
+      input = json.encode(Plan { trucks: convoy, route })
+      run = run_command("--reload {goal.name} --search-steps {search_steps}", input: input)
+      if convoy.any(truck => truck.axles() is none) {
+        expect run.exit_code == 2 and run.stdout == ""
+        continue
+      }
+
+      expected = expected_sheet(convoy, route, goal, search_steps)
+      expect without_commas(run.stdout) == expected.text
+      expect run.exit_code == expected.exit_code and run.stderr == ""
+    }
+  })
+}
+
 test "a damaged plan is refused or judged, and never panics" (position: u16, new_byte: u8?) {
   var source = copy demo
   at = Int(position) % source.size
@@ -148,4 +171,12 @@ test "a damaged plan is refused or judged, and never panics" (position: u16, new
     answer = assess(truck, plan.route) catch _ { continue }
     _ = report.describe(truck, plan.route, answer)
   }
+}
+
+test "a damaged plan is refused or reloaded, and never panics" (position: u16, new_byte: u8) {
+  var source = copy demo
+  source[Int(position) % source.size] = new_byte
+  plan = read_plan(source) catch _ { return }
+  sheet = reload(plan.trucks, plan.route, :normally, search_steps: 1000) catch _ { return }
+  _ = report.describe_sheet(plan.trucks, plan.route, sheet)
 }

@@ -1,5 +1,6 @@
 import ./samples { crate, deck, flatbed, girder, lorry, unrated }
 import ./trucks { Cargo, Pieces, Place }
+import ./units { Kilograms, Length, Position }
 
 // It has 8,000 kg on its rear axle.
 fn loaded() -> Truck { lorry([Cargo { ..crate(1000, 4), count: 6 }]) }
@@ -49,4 +50,37 @@ test "a convoy of over a million pieces is refused, even if none has to move" {
   route: Route = [deck(900_000, 900_000)]
   expect reload([half, half], route, :alone).leaves_nothing()
   expect reload([half, half, lorry([crate(1, 2)])], route, :alone) fails :too_many_pieces
+}
+
+// With at most 20 pieces of each of three items, a truck weighs up to just what a plan allows.
+type Count = Int where 0 <= it <= 20
+type Heavy = Int where 1 <= it <= 10_000_000
+type EmptyAxle = Int where 1 <= it <= 200_000_000
+
+data ExtremeTruck {
+  spacing_m: Length,
+  empty_kg: [EmptyAxle; 2],
+  items: [(Count, Heavy, Position); 3],
+  spare: [Place; 2],
+}
+
+fn ExtremeTruck.truck(self) -> Truck {
+  Truck {
+    ..lorry(@items.map(((count, kg, at_m)) => Cargo { ..crate(kg, at_m), count })),
+    axle_spacings_m: [@spacing_m],
+    empty_axle_kg: @empty_kg.map(kg => kg),
+    spare: @spare.map(place => place),
+  }
+}
+
+test "extreme sizes don't overflow, and the checks accept what the sharing proposes" (
+  extremes: [ExtremeTruck; 3],
+  axle_kg: Kilograms,
+) {
+  convoy = extremes.map(extreme => extreme.truck()).filter(truck => truck.axles() is not none)
+  sheet = reload(convoy, [deck(axle_kg, axle_kg)], :alone, search_steps: 50)
+  going =
+    sheet.sections.sum(section => section.load?.loaded.cargo.sum(item => Int(item.count)) else 0)
+  left = sheet.sections.sum(section => section.left_behind.sum())
+  expect going + left == convoy.sum(truck => truck.cargo.sum(item => Int(item.count)))
 }

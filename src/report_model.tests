@@ -24,7 +24,7 @@ pub fn expected_report(truck: Truck, route: Route, clearance: Clearance) -> Text
   text
 }
 
-fn steering_line(truck: Truck, axles: Axles) -> Text {
+pub fn steering_line(truck: Truck, axles: Axles) -> Text {
   front_kg = axles.first_items(truck.front_axles).sum(axle => axle.kg)
   (total_kg, percent) = (truck.total_kg(), truck.least_front_percent)
   if front_kg >= (total_kg * percent).ceil_div(100) { return "" }
@@ -67,7 +67,7 @@ fn excesses(truck: Truck, axles: Axles, bending_nm: Int, most: Limits) -> List<T
   reasons
 }
 
-fn advice_lines(truck: Truck, route: Route, advice: Advice) -> Text {
+pub fn advice_lines(truck: Truck, route: Route, advice: Advice) -> Text {
   goal = if advice.goal == :cross_alone { "at least alone" } else { "normally" }
   offer = advice.unloading else {
     tried = if advice.is_search_complete { "" } else { " that was tried" }
@@ -113,17 +113,17 @@ fn width_line(truck: Truck, route: Route, goal: Verdict) -> Text {
   ""
 }
 
-table words(verdict: Verdict) -> Str {
+pub table words(verdict: Verdict) -> Str {
   :cross_normally => "cross normally"
   :cross_alone    => "cross alone"
   :do_not_cross   => "do not cross"
 }
 
-fn weighing(truck: Truck, axles: Axles) -> Text {
+pub fn weighing(truck: Truck, axles: Axles) -> Text {
   "axles {axles.map(axle => "{axle.kg}").join(" + ")} = {truck.total_kg()} kg"
 }
 
-fn thousandths(units: Int) -> Text {
+pub fn thousandths(units: Int) -> Text {
   var digits = "{units.abs() / 1000}.{(units.abs() % 1000).zero_pad(3)}"
   while digits.ends_with("0") { _ = digits.pop() }
   "{if units < 0 { "-" } else { "" }}{digits.trim_suffix(".")}"

@@ -1,4 +1,5 @@
 // Trucks and bridges that several modules' tests share.
+import random
 import ./bridges { Bridge, Limits, Rating }
 import ./routes { Route }
 import ./trucks { Cargo, Place, Truck }
@@ -127,4 +128,70 @@ fn BridgeSketch.bridge_for(self, truck: Truck) -> Bridge {
   }
 
   Bridge { ..bridge, rating }
+}
+
+// Up to five lorries with a few weights of piece, so that there are ties, and with spare places
+// between and outside their axles.
+pub fn drawn_convoy(edit rng: random.Rng) -> List<Truck> {
+  var convoy = List<Truck>()
+  for number in 0..1 + rng.below(5) {
+    var cargo = List<Cargo>(), spare = List<Place>()
+    for at in 0..rng.below(4) {
+      cargo.push(Cargo {
+        name: "item {at}",
+        count: rng.below(7),
+        each_kg: [45, 150, 400, 400, 900][rng.below(5)],
+        at_m: Metres.units(250 * rng.below(24)),
+        urgent: rng.below(4) == 0,
+      })
+    }
+
+    for _ in 0..rng.below(4) {
+      spare.push(Place {
+        at_m: Metres.units(1000 * rng.below(9) - 1000),
+        kg: 150 + 250 * rng.below(12),
+      })
+    }
+
+    truck = Truck {
+      ..lorry(cargo),
+      name: "truck {number}",
+      width_m: Metres.units([2400, 2400, 2500, 2500, 2500, 2700, 3100][rng.below(7)]),
+      empty_axle_kg: [1200 + 500 * rng.below(5), 2000 + 400 * rng.below(8)],
+      least_front_percent: [0, 20, 20, 30][rng.below(4)],
+      spare,
+    }
+
+    convoy.push(if rng.below(3) > 0 { truck } else { with_third_axle(truck) })
+  }
+
+  convoy
+}
+
+fn with_third_axle(truck: Truck) -> Truck {
+  Truck { ..truck, axle_spacings_m: [3.5, 1.3], empty_axle_kg: truck.empty_axle_kg + [900] }
+}
+
+// One or two bridges, any of whose limits may be in the way of such a convoy.
+pub fn drawn_route(edit rng: random.Rng) -> Route {
+  var route = List<Bridge>()
+  for number in 0..1 + rng.below(2) {
+    span = 6 + rng.below(15)
+    normal = Limits {
+      bending_knm: KilonewtonMetres.units(1000 * span * (15 + rng.below(12))),
+      axle_kg: 4000 + 500 * rng.below(7),
+      width_m: 2.6,
+    }
+
+    alone = Limits {
+      bending_knm: normal.bending_knm + 30,
+      axle_kg: normal.axle_kg + 700,
+      width_m: 3,
+    }
+
+    span_m = Metres.units(1000 * span)
+    route.push(Bridge { name: "bridge {number}", span_m, rating: Rating { normal, alone } })
+  }
+
+  route
 }
