@@ -162,10 +162,20 @@ pub fn drawn_convoy(edit rng: random.Rng) -> List<Truck> {
       spare,
     }
 
-    convoy.push(if rng.below(3) > 0 { truck } else { with_third_axle(truck) })
+    convoy.push(match rng.below(4) {
+      0 => with_third_axle(truck)
+      1 => needing_counterweight(truck)
+      else => truck
+    })
   }
 
   convoy
+}
+
+// It can only just steer, so a heavy piece fits at the back once light ones have gone in front.
+fn needing_counterweight(truck: Truck) -> Truck {
+  spare: List<Place> = [Place { at_m: -1, kg: 390 }, Place { at_m: 5, kg: 3000 }]
+  Truck { ..truck, empty_axle_kg: [900, 2000], least_front_percent: 30, cargo: [], spare }
 }
 
 fn with_third_axle(truck: Truck) -> Truck {
