@@ -1,9 +1,9 @@
 // A truck while pieces are put on it. It keeps running totals, so that trying one more piece
 // doesn't mean adding up all of its cargo again.
-import ./bridges { Verdict }
+import ./bridges { Bridge, Verdict }
 import ./loads { Load }
-import ./routes { Route, route_verdict }
-import ./trucks { Payload, Place, Truck }
+import ./routes { Route }
+import ./trucks { Axles, Payload, Place, Truck }
 import ./units { Kilograms, Length, max_kg }
 
 // All that decides where a piece fits. Its width is that of its own truck, as it was entered.
@@ -12,16 +12,22 @@ pub data Piece { kg: Kilograms, width_m: Length }
 pub type Carrier {
   chassis: read Truck,  // only its axles and its least front share are used
   spare: [Place],
+  route: read Route,
+  goal: Verdict,
   room_kg: List<Int>,
   width_m: Length,
   payload: Payload,
+  // The index of the last bridge to refuse a piece, which is likely to refuse the next as well.
+  obstacle: Size = 0,
 }
 
 // `spare` has the truck's places as the plan lists them.
-pub fn Carrier.new(load: Load, spare: [Place]) -> Carrier {
+pub fn Carrier.new(load: Load, spare: [Place], route: Route, goal: Verdict) -> Carrier {
   Carrier {
     chassis: load.loaded,
     spare,
+    route,
+    goal,
     room_kg: load.room_kg,
     width_m: load.loaded.width_m,
     payload: load.loaded.payload(),
@@ -29,9 +35,9 @@ pub fn Carrier.new(load: Load, spare: [Place]) -> Carrier {
 }
 
 // The first of the truck's places where the piece fits.
-pub fn Carrier.place_for(self, piece: Piece, route: Route, goal: Verdict) -> Size? {
+pub fn Carrier.place_for(edit self, piece: Piece) -> Size? {
   for place in 0..@spare.size {
-    if @fits(piece, place, route, goal) { return place }
+    if piece.kg <= @room_kg[place] and @can_bear(piece, place) { return place }
   }
 
   none
@@ -43,13 +49,20 @@ pub fn Carrier.put_on(edit self, piece: Piece, place: Size) {
   @room_kg[place] -= piece.kg
 }
 
-fn Carrier.fits(self, piece: Piece, place: Size, route: Route, goal: Verdict) -> Bool {
-  if piece.kg > @room_kg[place] { return false }
+fn Carrier.can_bear(edit self, piece: Piece, place: Size) -> Bool {
   payload = @payload_with(piece, place)
   if @chassis.empty_axle_kg.sum() + payload.kg > max_kg { return false }
   axles = @chassis.axles_under(payload) else return false
-  @chassis.steering(axles).can_steer()
-    and route_verdict(route, axles, max(@width_m, piece.width_m)).meets(goal)
+  if not @chassis.steering(axles).can_steer() { return false }
+
+  width_m = max(@width_m, piece.width_m)
+  if @is_refused(@route[@obstacle], axles, width_m) { return false }
+  @obstacle = @route.find_where(bridge => @is_refused(bridge, axles, width_m)) else return true
+  false
+}
+
+fn Carrier.is_refused(self, bridge: Bridge, axles: Axles, width_m: Length) -> Bool {
+  not bridge.judge(axles, width_m).verdict.meets(@goal)
 }
 
 fn Carrier.payload_with(self, piece: Piece, place: Size) -> Payload {

@@ -50,9 +50,8 @@ pub fn reload(
 
   for to, section in sections {
     load = section.load else continue
-    if has_room_for_any(load, convoy[to], convoy, sections, route, goal.verdict) {
-      panic("a piece that fits was left behind")
-    }
+    carrier = Carrier(load, convoy[to].spare, route, goal.verdict)
+    if has_room_for_any(carrier, convoy, sections) { panic("a piece that fits was left behind") }
   }
 
   Sheet { sections }
@@ -97,21 +96,13 @@ fn take_from_left_behind(edit sections: [Section], put_on: [Placement]) {
   }
 }
 
-// Whether any piece that is left behind would fit on the truck, which has this load.
-fn has_room_for_any(
-  load: Load,
-  truck: Truck,
-  convoy: [Truck],
-  sections: [Section],
-  route: Route,
-  goal: Verdict,
-) -> Bool {
-  carrier = Carrier(load, truck.spare)
+// Whether any piece that is left behind would fit on the carrier.
+fn has_room_for_any(take carrier: Carrier, convoy: [Truck], sections: [Section]) -> Bool {
   for from, owner in convoy {
     for at, item in owner.cargo {
       if sections[from].left_behind[at] == 0 { continue }
       piece = Piece { kg: item.each_kg, width_m: owner.width_m }
-      if carrier.place_for(piece, route, goal) is not none { return true }
+      if carrier.place_for(piece) is not none { return true }
     }
   }
 

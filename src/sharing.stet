@@ -24,7 +24,11 @@ pub fn share(
   var takers = List<Taker?>()
   for at, start in starts {
     takers.push(
-      if start is some(load) { Taker { carrier: Carrier(load, convoy[at].spare) } } else { none }
+      if start is some(load) {
+        Taker { carrier: Carrier(load, convoy[at].spare, route, goal) }
+      } else {
+        none
+      }
     )
   }
 
@@ -36,7 +40,7 @@ pub fn share(
       // A lot's pieces are alike, so a truck that has refused one would refuse the rest.
       for turn in 0..takers.size {
         edit taker = takers[truck_to_try(turn, lot.from)] else continue
-        if taker.take_from(edit lot, route, goal) { has_placed = true }
+        if taker.take_from(edit lot) { has_placed = true }
         if lot.count == 0 { break }
       }
     }
@@ -70,10 +74,10 @@ fn truck_to_try(turn: Size, own: Size) -> Size {
 }
 
 // Puts on pieces one at a time, for as long as they fit. Returns whether any did.
-fn Taker.take_from(edit self, edit lot: Lot, route: Route, goal: Verdict) -> Bool {
+fn Taker.take_from(edit self, edit lot: Lot) -> Bool {
   offered = lot.count
   while lot.count > 0 {
-    place = @carrier.place_for(lot.piece, route, goal) else break
+    place = @carrier.place_for(lot.piece) else break
     @carrier.put_on(lot.piece, place)
     @counts.increment((place, lot.from, lot.item))
     lot.count -= 1

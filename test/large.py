@@ -41,3 +41,37 @@ check([truck(f"truck {i}", axles=2 + i % 4, items=10) for i in range(500)], brid
 check([truck("many items", axles=3, items=20_000)], bridges=40)
 check([truck("many axles", axles=40, items=8)], bridges=40)
 check([truck("hard to steer", axles=2, items=2000, least_front_percent=50)], bridges=500)
+
+
+def check_reload(trucks, route, left_kg):
+    """All the cargo is on a truck that stays behind, so what isn't left has to be put on others."""
+    plan = json.dumps({"trucks": trucks, "route": route})
+    command = [os.environ["PROGRAM"], "--reload", "alone"]
+    run = subprocess.run(command, input=plan, encoding="utf-8", capture_output=True)
+    assert (run.returncode, run.stderr) == (1, ""), (run.returncode, run.stderr)
+
+    sheet = run.stdout.replace(",", "")
+    all_kg = sum(item.get("count", 1) * item["each_kg"] for t in trucks for item in t["cargo"])
+    assert f"Cargo: {all_kg - left_kg} of {all_kg} kg goes and {left_kg} kg is left" in sheet
+    put_on = re.findall(r"put on .*: (\d+) at .* \((\d+) kg each", sheet)
+    assert sum(int(count) * int(kg) for count, kg in put_on) == all_kg - left_kg
+
+
+def stranded(cargo):
+    return truck("stranded", axles=2, items=0, least_front_percent=100, cargo=cargo)
+
+
+def empty(count, kg):
+    spare = [{"at_m": 2, "kg": kg}]
+    return [truck(f"empty {i}", axles=2, items=0, spare=spare) for i in range(count)]
+
+
+# The most pieces that may be reloaded, as one item.
+bags = [{"name": "bags", "count": 1_000_000, "each_kg": 1, "at_m": 2}]
+check_reload(empty(999, 1000) + [stranded(bags)], [bridge(i) for i in range(5)], left_kg=1000)
+
+# The last bridge lets each truck take 20 boxes, and refuses every one of the others on every truck.
+boxes = [{"name": f"box {i}", "each_kg": 100, "at_m": 2} for i in range(10_000)]
+weak = {"bending_knm": 1000, "axle_kg": 4000, "width_m": 3}
+route = [bridge(i) for i in range(199)] + [{"name": "weak", "span_m": 5, "rating": {"alone": weak}}]
+check_reload(empty(100, 9000) + [stranded(boxes)], route, left_kg=800_000)
