@@ -125,6 +125,8 @@ pub fn assess(truck: Truck, route: Route, search_steps: Size = default_search_st
 // The least that a truck has to give up to reach the goal and steer, which may be nothing. Where
 // `assess` has advice for that goal, this is the same.
 pub fn least_unloading(truck: Truck, route: Route, goal: Goal, search_steps: Size) -> Advice {
+  claim result.is_least(truck, route, goal)
+
   as_it_is = check_unloading(truck, List.filled(truck.cargo.size, 0), route)
   if as_it_is is some(offer) and offer.trip.verdict.meets(goal.verdict) {
     return Advice { goal: goal.verdict, unloading: offer, is_search_complete: true }
@@ -137,6 +139,17 @@ pub fn least_unloading(truck: Truck, route: Route, goal: Goal, search_steps: Siz
   if goal == :normally and judge_trip(truck, route)?.verdict == :cross_alone { return advice }
   other: Verdict = if goal == :alone { :cross_normally } else { :cross_alone }
   advice.improved_by(advise(truck, route, other, search_steps).unloading)
+}
+
+// All that `assess` claims of its advice, and nothing comes off a truck that needs no unloading.
+pub spec fn Advice.is_least(self, truck: Truck, route: Route, goal: Goal) -> Bool {
+  @goal == goal.verdict
+    and @is_sound(truck, route)
+    and @is_best(truck, route)
+    and @has_fallback(truck, route)
+    and if can_drive(truck, truck.burden(), route, @goal) {
+      @unloading is some(offer) and every count in offer.removed { count == 0 }
+    }
 }
 
 pub spec fn Advice.is_sound(self, truck: Truck, route: Route) -> Bool {

@@ -4,7 +4,7 @@ import io
 import system
 import ./clearance { Goal, assess, default_search_steps }
 import ./plans { Plan, read_plan }
-import ./reloading { max_pieces, reload }
+import ./reloading { Sheet, is_refused, max_pieces, reload }
 import ./report
 import ./routes { Route, may_carry }
 import ./trucks { Truck }
@@ -37,13 +37,31 @@ spec fn is_report_code(exit_code: u8, plan: Plan) -> Bool {
   }
 }
 
+spec fn sheet_code(sheet: Sheet) -> Int {
+  if any section in sheet.sections { section.load is none } { return 1 }
+  if any counts in sheet.left_behind {
+    any count in counts { count != 0 }
+  } {
+    1
+  } else {
+    0
+  }
+}
+
 fn main() -> u8 {
   // A script that acts on the exit code is told just what the engineer's limits allow.
   claim every cli.read<Options> returned options {
     every read_plan returned plan {
-      if options.reload is none { is_report_code(result, plan) }
+      if options.reload is none {
+        is_report_code(result, plan)
+      } else {
+        (result == 2) == is_refused(plan.trucks)
+      }
     }
   }
+
+  // With --reload, it's told whether the sheet leaves any truck or piece behind.
+  claim every reload returned sheet { result == 3 or result == sheet_code(sheet) }
 
   options = cli.read<Options>("convoy") catch e { return cli.report(e) }
   source = io.reader_or_stdin(options.plan?.path()).read_all() catch e { return stop(2, "{e}") }
@@ -71,6 +89,9 @@ fn print_report(plan: Plan, search_steps: Size) -> u8 {
 }
 
 fn print_sheet(plan: Plan, goal: Goal, search_steps: Size) -> u8 {
+  claim (result == 2) == is_refused(plan.trucks)
+  claim result == 2 or reload returned _
+
   sheet = reload(plan.trucks, plan.route, goal, search_steps) catch refusal {
     return match refusal {
       :too_many_pieces => stop(2, "can't reload more than {max_pieces.with_commas()} pieces")

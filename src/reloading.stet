@@ -2,22 +2,24 @@
 pub module
 
 import ./bridges { Verdict }
-import ./carriers { Carrier, Piece }
+import ./carriers { Carrier, Piece, would_fit }
 import ./clearance { Advice, Goal, default_search_steps, least_unloading }
-import ./loads { Load, Placement, check_load }
+import ./loads { Load, Placement, check_load, count_from }
 import ./routes { Route }
 import ./sharing { share }
 import ./trucks { Steering, Truck }
 
 pub const max_pieces = 1_000_000
 
-pub data Sheet { sections: List<Section> }  // one for each truck, in the convoy's order
+pub data Sheet {
+  sections: List<Section>,       // one for each truck, in the convoy's order
+  left_behind: List<List<Int>>,  // how many pieces, for each truck and each item of its cargo
+}
 
 pub data Section {
-  steering: Steering,      // as the truck was entered
-  advice: Advice,          // what to take off, which has no unloading if the truck stays behind
-  load: Load?,             // none if the truck stays behind
-  left_behind: List<Int>,  // how many pieces, for each item of the truck's own cargo
+  steering: Steering,  // as the truck was entered
+  advice: Advice,      // what to take off, which has no unloading if the truck stays behind
+  load: Load?,         // none if the truck stays behind
 }
 
 pub type Refusal =
@@ -30,52 +32,87 @@ pub fn reload(
   goal: Goal,
   search_steps: Size = default_search_steps,
 ) -> Sheet fails Refusal {
+  // A convoy is refused just when it has too many pieces, or a truck that would tip.
+  claim fails == is_refused(convoy)
+
+  // No piece is lost or made up: each is on one truck that goes, or is listed as left behind.
+  claim if succeeds { result.accounts_for(convoy) }
+
+  // Each truck gives up the least that it can. If it goes, it has been checked again with its final
+  // load and width on every bridge, reaches the goal, can steer, and overfills no place.
+  claim if succeeds { result.is_sound(convoy, route, goal) }
+
+  // No piece is left behind that would still fit somewhere.
+  claim if succeeds { result.is_full(convoy, route, goal) }
+
   if convoy.sum(truck => truck.cargo.sum(item => Int(item.count))) > max_pieces {
     fail Refusal.too_many_pieces
   }
 
-  var sections = List<Section>()
+  var starts = List<Section>(), left_behind = List<List<Int>>()
   for at, truck in convoy {
-    sections.push(unload(truck, route, goal, search_steps) else fail Refusal.would_tip(at))
+    invariant starts.size == at and left_behind.size == at
+    invariant every done, start in starts {
+      start.is_unloaded(convoy[done], route, goal)
+        and left_behind[done] == start.given_up(convoy[done])
+    }
+
+    start = unload(truck, route, goal, search_steps) else fail Refusal.would_tip(at)
+    left_behind.push(start.given_up(truck))
+    starts.push(start)
   }
 
-  starts = sections.map(section => section.load)
-  given_up = sections.map(section => section.left_behind)
-  for to, put_on in share(convoy, starts, given_up, route, goal.verdict) {
-    if put_on.is_empty() { continue }
-    offer = sections[to].advice.unloading else panic("a truck that stays behind was loaded")
-    sections[to].load = checked_load(offer.lighter, put_on, convoy, route, goal.verdict)
-    take_from_left_behind(edit sections, put_on)
+  spec given_up = left_behind
+  proposal = share(convoy, starts.map(start => start.load), left_behind, route, goal.verdict)
+  var sections = List<Section>()
+  for at, start in starts {
+    invariant sections.size == at
+    invariant every done, section in sections {
+      section.is_sound(convoy[done], convoy, route, goal) and section.advice == starts[done].advice
+    }
+
+    invariant is_less_by(left_behind, given_up, sections)
+
+    load: Load? = if start.advice.unloading is some(offer) {
+      take_from(edit left_behind, proposal[at])
+      checked_load(offer.lighter, proposal[at], convoy, route, goal.verdict)
+    } else {
+      none
+    }
+
+    sections.push(Section { ..start, load })
   }
 
-  for to, section in sections {
+  for at, section in sections {
     load = section.load else continue
-    carrier = Carrier(load, convoy[to].spare, route, goal.verdict)
-    if has_room_for_any(carrier, convoy, sections) { panic("a piece that fits was left behind") }
+    if has_room_for_any(load, convoy[at], left_behind, convoy, route, goal.verdict) {
+      panic("a piece that fits was left behind")
+    }
   }
 
-  Sheet { sections }
+  Sheet { sections, left_behind }
 }
 
 // Whether every truck and every piece goes.
 pub fn Sheet.leaves_nothing(self) -> Bool {
-  @sections.all(
-    section => section.load is not none and section.left_behind.all(count => count == 0)
-  )
+  @sections.all(section => section.load is not none)
+    and @left_behind.all(counts => counts.all(count => count == 0))
 }
 
-// The truck's section before any piece is placed, so all that it gives up is left behind. This is
-// none if the truck would tip as it was entered.
+// The truck's section before any piece is placed, or none if it would tip as it was entered.
 fn unload(truck: Truck, route: Route, goal: Goal, search_steps: Size) -> Section? {
+  claim if result is some(start) { start.is_unloaded(truck, route, goal) }
+  claim (result is none) == truck.tips_under(truck.burden())
+
   steering = truck.steering(try truck.axles())
   advice = least_unloading(truck, route, goal, search_steps)
-  offer = advice.unloading else {
-    left_behind = truck.cargo.map(item => Int(item.count))
-    return Section { steering, advice, load: none, left_behind }
-  }
+  load = advice.unloading.map(offer => checked_load(offer.lighter, [], [], route, goal.verdict))
+  Section { steering, advice, load }
+}
 
-  load = checked_load(offer.lighter, [], [], route, goal.verdict)
-  Section { steering, advice, load, left_behind: offer.removed }
+// How many pieces come off, for each item of the truck's cargo.
+fn Section.given_up(self, truck: Truck) -> List<Int> {
+  @advice.unloading?.removed else truck.cargo.map(item => Int(item.count))
 }
 
 fn checked_load(
@@ -85,26 +122,144 @@ fn checked_load(
   route: Route,
   goal: Verdict,
 ) -> Load {
+  claim result.put_on == put_on
+    and result.comes_from(lighter, convoy)
+    and result.clears(route, goal)
+
   check_load(lighter, put_on, convoy, route, goal) else panic("a proposed load was refused")
 }
 
-fn take_from_left_behind(edit sections: [Section], put_on: [Placement]) {
-  for placement in put_on {
-    edit left = sections[placement.from].left_behind[placement.item]
-    if placement.count > left { panic("more pieces were placed than came off") }
-    left -= placement.count
+fn take_from(edit left: [List<Int>], put_on: [Placement]) {
+  claim left.size == (old left).size and every from, counts in old left {
+    left[from].size == counts.size and every item, count in counts {
+      left[from][item] == count - count_from(put_on, from, item)
+        and (count < 0 or left[from][item] >= 0)
+    }
+  }
+
+  for at, put in put_on {
+    invariant left.size == (old left).size and every from, counts in old left {
+      left[from].size == counts.size and every item, count in counts {
+        left[from][item] == count - count_from(put_on[..at], from, item)
+          and (count < 0 or left[from][item] >= 0)
+      }
+    }
+
+    if put.count > left[put.from][put.item] { panic("more pieces were placed than came off") }
+    left[put.from][put.item] -= put.count
   }
 }
 
-// Whether any piece that is left behind would fit on the carrier.
-fn has_room_for_any(take carrier: Carrier, convoy: [Truck], sections: [Section]) -> Bool {
+// Whether any piece that is left would fit on the truck, which has this load.
+fn has_room_for_any(
+  load: Load,
+  truck: Truck,
+  left: [List<Int>],
+  convoy: [Truck],
+  route: Route,
+  goal: Verdict,
+) -> Bool {
+  claim result or takes_none(load, truck, left, convoy, route, goal)
+
+  var carrier = Carrier(load, truck.spare, route, goal)
   for from, owner in convoy {
     for at, item in owner.cargo {
-      if sections[from].left_behind[at] == 0 { continue }
+      if left[from][at] == 0 { continue }
       piece = Piece { kg: item.each_kg, width_m: owner.width_m }
       if carrier.place_for(piece) is not none { return true }
     }
   }
 
   false
+}
+
+// What the claims above mean.
+
+pub spec fn is_refused(convoy: [Truck]) -> Bool {
+  convoy.sum(truck => truck.cargo.sum(item => Int(item.count))) > 1_000_000
+    or any truck in convoy { truck.tips_under(truck.burden()) }
+}
+
+// Of each item, the pieces that stay on, are put on some truck or are left behind make up its
+// count.
+pub spec fn Sheet.accounts_for(self, convoy: [Truck]) -> Bool {
+  @sections.size == convoy.size
+    and @left_behind.size == convoy.size
+    and every from, truck in convoy {
+      @left_behind[from].size == truck.cargo.size and every at, item in truck.cargo {
+        left = @left_behind[from][at]
+        left >= 0
+          and @sections[from].kept(at) + count_placed(@sections, from, at) + left == item.count
+      }
+    }
+}
+
+spec fn Section.kept(self, item: Int) -> Int {
+  if @load is some(load) and 0 <= item < load.loaded.cargo.size {
+    load.loaded.cargo[item].count
+  } else {
+    0
+  }
+}
+
+spec fn count_placed(sections: [Section], from: Int, item: Int) -> Int {
+  sections.sum(section => if section.load is some(load) {
+    count_from(load.put_on, from, item)
+  } else {
+    0
+  })
+}
+
+spec fn is_less_by(left: [List<Int>], given_up: [List<Int>], sections: [Section]) -> Bool {
+  left.size == given_up.size and every from, counts in given_up {
+    left[from].size == counts.size and every item, count in counts {
+      0 <= left[from][item] and left[from][item] == count - count_placed(sections, from, item)
+    }
+  }
+}
+
+pub spec fn Sheet.is_sound(self, convoy: [Truck], route: Route, goal: Goal) -> Bool {
+  @sections.size == convoy.size
+    and every at, section in @sections { section.is_sound(convoy[at], convoy, route, goal) }
+}
+
+// The truck goes just if an unloading was found, and then with that unloading and what is put on.
+spec fn Section.is_sound(self, truck: Truck, convoy: [Truck], route: Route, goal: Goal) -> Bool {
+  @advice.is_least(truck, route, goal)
+    and if @advice.unloading is some(offer) {
+      @load is some(load)
+        and load.comes_from(offer.lighter, convoy)
+        and load.clears(route, goal.verdict)
+    } else {
+      @load is none
+    }
+}
+
+spec fn Section.is_unloaded(self, truck: Truck, route: Route, goal: Goal) -> Bool {
+  @advice.is_least(truck, route, goal) and not truck.tips_under(truck.burden())
+}
+
+pub spec fn Sheet.is_full(self, convoy: [Truck], route: Route, goal: Goal) -> Bool {
+  @sections.size == convoy.size and every at, section in @sections {
+    if section.load is some(load) {
+      takes_none(load, convoy[at], @left_behind, convoy, route, goal.verdict)
+    }
+  }
+}
+
+spec fn takes_none(
+  load: Load,
+  truck: Truck,
+  left: [List<Int>],
+  convoy: [Truck],
+  route: Route,
+  goal: Verdict,
+) -> Bool {
+  every from, owner in convoy {
+    every at, item in owner.cargo {
+      piece = Piece { kg: item.each_kg, width_m: owner.width_m }
+      (from < left.size and at < left[from].size and left[from][at] == 0)
+        or not would_fit(piece, load, truck.spare, route, goal)
+    }
+  }
 }

@@ -138,7 +138,7 @@ fn describe_cargo(convoy: [Truck], sheet: Sheet) -> Text {
   var left = "", left_kg = 0
   for from, owner in convoy {
     for at, item in owner.cargo {
-      count = sheet.sections[from].left_behind[at]
+      count = sheet.left_behind[from][at]
       if count == 0 { continue }
       mark = if item.urgent { " URGENT" } else { "" }
       left += line(1, "{item.name}: {count} ({origin(item, owner)}){mark}")
