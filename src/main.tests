@@ -5,6 +5,7 @@ import server/scenarios { CommandResult, run_command, start_command }
 import ./report_model { expected_report, without_commas }
 import ./samples { RouteSketch, TruckSketch, drawn_convoy, drawn_route }
 import ./sheet_model { expected_sheet }
+import ./trucks { Cargo }
 
 const demo: [u8] = embed "../demo/plan.json"
 const demo_sheet: [u8] = embed "../demo/sheet.txt"
@@ -159,6 +160,22 @@ test "the sheet and the exit code are those of placing one piece at a time" (see
       expect without_commas(run.stdout) == expected.text
       expect run.exit_code == expected.exit_code and run.stderr == ""
     }
+  })
+}
+
+test "no drawn plan's report depends on its spare places or its urgent cargo" (seed: u64)
+    with scenarios {
+  var rng = random.new(seed)
+  (convoy, route) = (drawn_convoy(edit rng), drawn_route(edit rng))
+  plain = convoy.map(truck => Truck {
+    ..truck,
+    cargo: truck.cargo.map(item => Cargo { ..item, urgent: false }),
+    spare: [],
+  })
+
+  with_tool(() => {
+    expect run_command("", input: json.encode(Plan { trucks: convoy, route }))
+      == run_command("", input: json.encode(Plan { trucks: plain, route }))
   })
 }
 

@@ -45,6 +45,17 @@ pub fn reload(
   // No piece is left behind that would still fit somewhere.
   claim if succeeds { result.is_full(convoy, route, goal) }
 
+  // Whatever the rules, no truck is sent over a bridge that has no rating, and no load is judged on
+  // axles that bear less than all of it.
+  claim if succeeds {
+    every section in result.sections {
+      if section.load is some(load) {
+        route.all(bridge => bridge.rating is not none)
+          and load.trip.axles.sum(axle => axle.kg) == load.loaded.total_kg()
+      }
+    }
+  }
+
   if convoy.sum(truck => truck.cargo.sum(item => Int(item.count))) > max_pieces {
     fail Refusal.too_many_pieces
   }
