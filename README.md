@@ -3,7 +3,8 @@
 A library, with a small command, that judges whether each loaded truck may cross each bridge on a
 route. It derives the axle loads, finds the truck's worst position on each span, and compares the
 strain with an engineer's bending, axle and width limits. It answers **cross normally**, **cross
-alone** or **do not cross**, with the cargo to remove for each better answer.
+alone** or **do not cross**, with the cargo to remove for each better answer. It can also reload a
+convoy, so that cargo which comes off one truck goes on another.
 
 It covers rigid trucks, without trailers, on simple spans. It adds nothing for impact, other traffic
 or the span's own weight, so the engineer's limits have to allow for those.
@@ -51,6 +52,46 @@ enough. Running out takes a few seconds for each piece of advice, so 20 trucks o
 a minute. With `--search-steps 10000` they take a second. The advice for sacks is then nearly as good,
 but for pallets it may remove a few hundred kilograms more.
 
+## Reloading
+
+    tmp/main demo/plan.json --reload alone
+
+`--reload alone` and `--reload normally` print a loading sheet in place of the report. The goal is
+that every truck crosses at least that well. [The demo's sheet](demo/sheet.txt) is:
+
+    Two-axle: CROSS ALONE once reloaded
+      take off generator: 1 of 1 (900 kg each, at 5.6 m)
+      checked again with axles 6,386 + 10,714 = 17,100 kg, 2.5 m wide:
+        Mill Creek: cross alone
+        Gorge: cross normally
+
+    Three-axle: CROSS NORMALLY once reloaded
+      put on generator: 1 at 2 m (900 kg each, from Two-axle at 5.6 m)
+      checked again with axles 6,865 + 6,017 + 6,018 = 18,900 kg, 2.5 m wide:
+        Mill Creek: cross normally
+        Gorge: cross normally
+
+    Cargo: 20,000 of 20,000 kg goes, and 0 kg is left behind
+
+1. Each truck gives up the least unloading with which it reaches the goal and can steer, as its advice
+   does, or nothing if none is needed. That includes a truck that may cross but can't steer. If none
+   is found, the truck stays behind, takes nothing, and gives up all its cargo.
+2. Those pieces are placed one at a time: urgent first, then heaviest first, then in the plan's order.
+   Each goes to the first `spare` place where it fits, trying its own truck first, then the others in
+   order, and a truck's places as listed. Unloading adds no room.
+3. A piece fits if the place has room left, and the truck with it stands on all its axles, can steer,
+   reaches the goal on every bridge, and weighs no more than a plan allows.
+4. Pieces that are left are tried again, in the same order, until a round places none. The sheet ends
+   with those, and marks the urgent ones.
+
+**Its limits.** A plan can't say which cargo is wide, so a truck that takes a piece counts as at least
+as wide as the piece's own truck was entered. Nothing moves, then, from a truck that is too wide for
+the goal. And only this one sharing is tried: another might leave less behind.
+
+The command exits with 0 if every truck and every piece goes, and otherwise with 1. Codes 2 and 3 are
+as for the report, and a plan of over 1,000,000 pieces is refused too. Each piece that moves is judged
+on every bridge, so moving a million takes a second or two on one bridge, and some 12 seconds on 40.
+
 ## The plan
 
 A plan is JSON, with a list of `trucks` and a `route` of bridges.
@@ -62,7 +103,8 @@ A plan is JSON, with a list of `trucks` and a `route` of bridges.
 | `empty_axle_kg` | The weight on each axle with no cargo, but with fuel and crew. |
 | `front_axles` | How many axles are in the front group: 1, or 2 for twin steering. The rest are the rear group. |
 | `least_front_percent` | The share of its total weight that the front group needs to steer: a whole number from 0 to 100, or 20 if left out. With 0, steering never matters. |
-| `cargo` | Items with `name`, `each_kg`, `count` (1 if left out) and `at_m`, which is how far the item's centre is behind the first axle. Only whole pieces are removed. |
+| `cargo` | Items with `name`, `each_kg`, `count` (1 if left out) and `at_m`, which is how far the item's centre is behind the first axle. Only whole pieces are removed. With `"urgent": true`, reloading places an item first. |
+| `spare` | Places for reloading, such as `[{"at_m": 2, "kg": 1500}]`, or none if left out. Each can take up to that many more kilograms (at least 1) at that position. |
 
 | A bridge's field | Meaning |
 |-|-|
@@ -84,6 +126,12 @@ returns the axle loads, each bridge's worst position and verdict, the route's ve
 Its `steering` has the front group's load, the total weight, the least percentage and `can_steer()`.
 It fails with `WouldTip` if the cargo would lift an axle. `plans.read_plan` reads the JSON, and
 `report.describe` words an answer. Only src/main.stet does any input or output.
+
+`reload(convoy, route, goal)` in src/reloading.stet returns the loading sheet as data. It has a section
+for each truck, whose `advice` says what comes off, and whose `load` has what is put on, the loaded
+truck and its trip. A truck that stays behind has no load. `left_behind` has a count for each truck
+and item, and `leaves_nothing()` says whether everything goes. It fails with a `Refusal` if a truck
+would tip or there are too many pieces. `report.describe_sheet` words it.
 
 ## How sure it is
 
@@ -108,9 +156,15 @@ It fails with `WouldTip` if the cargo would lift an axle. `plans.read_plan` read
   the goal and can steer, and crossing alone never takes more unloading than crossing normally.
 - The assessment says that a truck can steer exactly when its front group bears its least share. That
   share never changes a verdict, an axle load or a bending figure of the truck as it was entered.
+- Reloading takes nothing off a truck that reaches the goal and can steer as it is. Unless the search
+  ran out of steps, any other truck gives up the least that will do, and only stays behind if no
+  unloading would. No truck goes on a route with an unrated bridge. A convoy is refused exactly when
+  it has over 1,000,000 pieces or a truck that would tip.
 
 Once the command has read a plan, it's proved to exit with 0 only if the limits let every truck
-cross, with 1 only if they don't, and with 2 only if a truck would tip.
+cross, with 1 only if they don't, and with 2 only if a truck would tip. With `--reload`, it exits with
+0 only if the sheet leaves no truck or piece behind, with 1 only if it leaves some, and with 2 exactly
+when the convoy is refused.
 
 **Where the proofs stop.** They take the model as given: a rigid truck on two groups of axles, each
 axle a point load, and the textbook's formula for a simple span. They don't show that a call returns,
@@ -119,8 +173,14 @@ not the text that the command reads or prints.
 
 **Checked on every call,** with a proof that the check can't be skipped: an unloading only removes
 cargo that is on the truck, and the lighter truck, judged afresh on every bridge of the route, gets
-the promised crossing and has at least its least share of weight on the front group. Overflow is also
-checked at run time, and would stop the program.
+the promised crossing and has at least its least share of weight on the front group. So are these,
+for a loading sheet:
+- No piece is lost or made up: each is on one truck that goes, or is counted as left behind.
+- Every truck that goes is judged afresh with its final load and width on every bridge, reaches the
+  goal, can steer, and overfills no place.
+- No piece is left behind that would still fit at some place on a truck that goes.
+
+A sheet that failed one of those checks would stop the program, and so would overflow.
 
 **Only tested:**
 - That the model's formulas are the right ones, against hand calculations, separate statics and known
@@ -134,5 +194,9 @@ checked at run time, and would stop the program.
 - That the report's verdicts, figures, reasons and counts are those of the assessment, and that its
   lines on steering and width appear just when they should, against a separate model of the report on
   generated plans.
+- That reloading places the pieces in the order above and passes its checks, and that the printed sheet
+  says what was done, against a model that places one piece at a time on generated plans.
+- That a truck gives up just what its advice says, even if the search is cut short, and that `spare`
+  and `urgent` change no report.
 - Reading the plan, telling the trucks' names apart, and the exit codes for a plan that can't be read
   and for lost output.
