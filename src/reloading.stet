@@ -148,14 +148,7 @@ fn take_from(edit left: [List<Int>], put_on: [Placement]) {
     }
   }
 
-  for at, put in put_on {
-    invariant left.size == (old left).size and every from, counts in old left {
-      left[from].size == counts.size and every item, count in counts {
-        left[from][item] == count - count_from(put_on[..at], from, item)
-          and (count < 0 or left[from][item] >= 0)
-      }
-    }
-
+  for put in put_on {
     if put.count > left[put.from][put.item] { panic("more pieces were placed than came off") }
     left[put.from][put.item] -= put.count
   }

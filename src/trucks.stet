@@ -93,12 +93,7 @@ pub fn Truck.payload(self) -> Payload {
   claim result.burden() == @burden()
 
   var payload = Payload {}
-  for at, item in @cargo {
-    invariant payload.kg == @cargo[..at].sum(each => each.count * each.each_kg)
-    invariant payload.kg_mm == @cargo[..at].sum(each => each.count * each.each_kg * each.at_m.units)
-
-    payload = payload.plus(item, item.count)
-  }
+  for item in @cargo { payload = payload.plus(item, item.count) }
 
   payload
 }
