@@ -1,8 +1,10 @@
 # Notes
 
 ## Open questions for the owner
-1. Should `urgent` also decide what comes off a truck? Today it only decides what is placed first.
-   So an urgent piece can be taken off and left behind, while ordinary cargo stays on the same truck.
+1. Should `--bridge` offer an unloading that gets a truck over that bridge, when another bridge would
+   refuse the lighter truck, or give it a worse verdict than it has now? Today it doesn't, by rule 5.
+   It offers the least unloading that suits the other bridges too, which may be more than that bridge
+   needs, or says that there is none. So a route with an unrated bridge gets no unloading at any bridge.
 
 ## Rules that must always hold
 1. A truck's axle loads add up exactly to its total weight in kilograms.
@@ -16,7 +18,10 @@
 7. The axle loads balance the cargo by the lever rule.
 8. A truck gets advice for each better verdict. Unless the advice says that the search ran out of
    steps, it offers the least unloading that both reaches the goal and can steer, or there is none.
-9. The report and the exit code say what the assessment found, or with `--reload`, the sheet.
+   With `--bridge`, the verdict and the goal are that bridge's, and only unloadings that pass rule 5
+   count: each other bridge lets the lighter truck cross, and no worse than as it was entered.
+9. The report and the exit code say what the assessment found, or with `--reload`, the sheet. With
+   `--bridge`, they say what it found at that bridge.
 10. Steering never changes a verdict, an axle load or a bending figure.
 11. No advice ever leaves a truck with less than its least share of weight on the front group.
 12. Reloading loses no piece and makes none up: each is on one truck that goes, or is listed as left
@@ -25,6 +30,8 @@
     reaches the goal, can steer, and overfills no place.
 14. No piece is left behind that would still fit somewhere.
 15. Without `--reload`, neither `spare` nor `urgent` changes any answer.
+16. A bridge's verdict and figures are the same with `--bridge` as without it.
+17. Without `--bridge`, the report and the sheet cover every bridge on the route.
 
 ## Other rules
 - The engineer gives two sets of limits, both for one truck: `normal`, which has to leave room for
@@ -64,3 +71,5 @@
   are by place and then in the plan's order, one for each place and item, even if two places have the
   same position. Counts of pieces have no commas, as in the report.
 - A sheet only mentions a search that ran out of steps if something comes off that truck.
+- With `--bridge`, the line on width only counts that bridge's limits.
+- `--bridge` with `--reload` is refused before the plan is read.
