@@ -4,6 +4,7 @@ pub module
 import json { Json }
 import printf { replace_control_chars }
 import unicode
+import ./checkpoints { Checkpoint }
 import ./routes { Route }
 import ./trucks { Truck }
 
@@ -18,6 +19,14 @@ Plan is Json
 
 // Unknown fields are refused, since a misspelled "count" would make a truck seem lighter.
 pub fn read_plan(source: [u8]) -> Plan fails json.Error { json.decode_strict<Plan>(source) }
+
+// Matches the name as trucks' names are compared. This is none if no bridge has it.
+pub fn find_checkpoint(route: Route, name: Str) -> Checkpoint? {
+  wanted = as_read(name)
+  spans = route.filter(bridge => as_read(bridge.name) == wanted)
+  if spans.is_empty() { return none }
+  Checkpoint { spans, others: route.filter(bridge => as_read(bridge.name) != wanted) }
+}
 
 fn has_distinct_names(trucks: [Truck]) -> Bool {
   Set.of(trucks.map(truck => as_read(truck.name))).size == trucks.size

@@ -1,4 +1,5 @@
-import ./samples { crate, lorry }
+import ./bridges { Bridge }
+import ./samples { crate, lorry, unrated }
 import ./trucks { Place }
 
 const truck = `{"name": "lorry", "width_m": 2.5, "axle_spacings_m": [4], "front_axles": 1, `
@@ -150,4 +151,32 @@ test "two names clash exactly when they have the same words, however those were 
 
   expect is_accepted(typed_name(first, is_padded: false), typed_name(second, is_padded))
     == (first.map(word => word.row()) != second.map(word => word.row()))
+}
+
+fn route_of(names: [Text]) -> Route { names.map(name => Bridge { ..unrated(), name }) }
+
+test "a checkpoint has every entry with the name, in order, and spells it as the first does" {
+  route = route_of(["Town", "Long Bridge", "Long", "long bridge"])
+  checkpoint = find_checkpoint(route, " LONG  BRIDGE") else panic("it's on the route")
+  expect checkpoint.name() == "Long Bridge"
+  expect checkpoint.spans == [route[1], route[3]] and checkpoint.others == [route[0], route[2]]
+}
+
+test "part of a name finds no bridge" {
+  expect find_checkpoint(route_of(["Mill Creek"]), each("Mill", "MillCreek", "")) is none
+}
+
+test "a name finds a bridge exactly when two trucks with those names would clash" (
+  pairs: List<(TypedWord, TypedWord)>,
+  has_same_words: Bool,
+) {
+  planned = typed_name(pairs.map(((word, _)) => word), is_padded: false)
+  words = pairs.map(((word, other)) => if has_same_words {
+    TypedWord { ..other, word: word.word }
+  } else {
+    other
+  })
+
+  asked = typed_name(words, is_padded: true)
+  expect (find_checkpoint(route_of([planned]), asked) is none) == is_accepted(planned, asked)
 }
