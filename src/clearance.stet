@@ -176,7 +176,7 @@ pub spec fn Advice.is_no_worse_than(self, other: Unloading?) -> Bool {
   }
 }
 
-fn advise(truck: Truck, route: Route, goal: Verdict, search_steps: Size) -> Advice {
+internal fn advise(truck: Truck, route: Route, goal: Verdict, search_steps: Size) -> Advice {
   claim result.goal == goal and result.is_sound(truck, route) and result.is_best(truck, route)
   claim result.has_fallback(truck, route)
   claim if route.any(bridge => bridge.rating is none) { result.unloading is none }
@@ -194,7 +194,7 @@ fn advise(truck: Truck, route: Route, goal: Verdict, search_steps: Size) -> Advi
 }
 
 // A search that ran out of steps may have missed what the search for the other goal found.
-fn Advice.improved_by(self, other: Unloading?) -> Advice {
+internal fn Advice.improved_by(self, other: Unloading?) -> Advice {
   rival = other else return self
   if not rival.trip.verdict.meets(@goal) { return self }
   if @unloading is some(offer) and offer.lighter.total_kg() >= rival.lighter.total_kg() {
