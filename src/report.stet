@@ -3,6 +3,7 @@ pub module
 
 import printf { replace_control_chars }
 import ./bridges { Bridge, Crossing, Limit, Limits, Strain }
+import ./checkpoints { Checkpoint, LocalClearance }
 import ./clearance { Advice, Clearance }
 import ./reloading { Section, Sheet }
 import ./routes { Route, Trip }
@@ -16,13 +17,38 @@ const width_note =
 
 const steps_note = "(the search ran out of steps, so less may be enough)"
 
+const blocked_note =
+  "(another bridge would refuse it or give a worse verdict: see the whole report)"
+
+const whole_route = "every bridge"
+
 pub fn describe(truck: Truck, route: Route, clearance: Clearance) -> Text {
+  var text = describe_trip(truck.name, truck, route, clearance)
+  for advice in clearance.advice { text += describe_advice(truck, route, whole_route, advice) }
+  text
+}
+
+pub fn describe_at(truck: Truck, checkpoint: Checkpoint, answer: LocalClearance) -> Text {
+  (name, spans) = (checkpoint.name(), checkpoint.spans)
+  var text = describe_trip("{truck.name} at {name}", truck, spans, answer.clearance)
+  for advice in answer.clearance.advice {
+    if answer.blocked.has(advice.goal) {
+      text += line(1, "{refusal_words(name, advice)} and suits the other bridges.")
+      text += line(2, blocked_note)
+    } else {
+      text += describe_advice(truck, spans, name, advice)
+    }
+  }
+
+  text
+}
+
+fn describe_trip(heading: Str, truck: Truck, route: Route, clearance: Clearance) -> Text {
   trip = clearance.trip
-  var text = line(0, "{truck.name}: {trip.verdict.words.upper_ascii()}")
+  var text = line(0, "{heading}: {trip.verdict.words.upper_ascii()}")
   text += line(1, "{weights(trip.axles)}, {metres(truck.width_m)} wide")
   if not clearance.steering.can_steer() { text += line(1, too_light(clearance.steering)) }
   for at, bridge in route { text += describe_crossing(bridge, trip.crossings[at]) }
-  for advice in clearance.advice { text += describe_advice(truck, route, advice) }
   text
 }
 
@@ -60,21 +86,25 @@ fn why_refused(kind: Str, limits: Limits?, strain: Strain) -> Text {
   "over the {kind} limits: {excesses.join(", ")}"
 }
 
-fn describe_advice(truck: Truck, route: Route, advice: Advice) -> Text {
-  offer = advice.unloading else return no_unloading(truck, route, advice)
+fn describe_advice(truck: Truck, route: Route, route_name: Str, advice: Advice) -> Text {
+  offer = advice.unloading else return no_unloading(truck, route, route_name, advice)
   removed = kilograms(offer.removed_kg())
-  var text = line(1, "To cross every bridge {goal_words(advice)}, remove {removed}:")
+  var text = line(1, "To cross {route_name} {goal_words(advice)}, remove {removed}:")
   for removal in removals(truck, offer) { text += line(2, removal) }
   if not advice.is_search_complete { text += line(2, steps_note) }
   text += line(2, "checked again with {weights(offer.trip.axles)}:")
   text + bridge_verdicts(3, route, offer.trip)
 }
 
-fn no_unloading(truck: Truck, route: Route, advice: Advice) -> Text {
-  opening = if advice.is_search_complete { "No unloading" } else { "No unloading that was tried" }
-  refusal = line(1, "{opening} lets it cross every bridge {goal_words(advice)}.")
+fn no_unloading(truck: Truck, route: Route, route_name: Str, advice: Advice) -> Text {
+  refusal = line(1, "{refusal_words(route_name, advice)}.")
   is_too_wide = route.any(bridge => bridge.is_too_narrow(truck.width_m, advice.goal))
   if is_too_wide { refusal + line(2, width_note) } else { refusal }
+}
+
+fn refusal_words(route_name: Str, advice: Advice) -> Text {
+  opening = if advice.is_search_complete { "No unloading" } else { "No unloading that was tried" }
+  "{opening} lets it cross {route_name} {goal_words(advice)}"
 }
 
 fn goal_words(advice: Advice) -> Str {
@@ -114,7 +144,7 @@ fn describe_section(truck: Truck, convoy: [Truck], route: Route, section: Sectio
   (some(offer), some(load)) = (section.advice.unloading, section.load) else {
     var text = line(0, "{truck.name}: STAYS BEHIND")
     if not section.steering.can_steer() { text += line(1, too_light(section.steering)) }
-    return text + no_unloading(truck, route, section.advice)
+    return text + no_unloading(truck, route, whole_route, section.advice)
   }
 
   var steps = removals(truck, offer).map(removal => "take off {removal}")
