@@ -2,8 +2,9 @@
 import cli
 import io
 import system
+import ./checkpoints { assess_at }
 import ./clearance { Goal, assess, default_search_steps }
-import ./plans { Plan, read_plan }
+import ./plans { Plan, find_checkpoint, read_plan }
 import ./reloading { Sheet, is_refused, max_pieces, reload }
 import ./report
 import ./routes { Route, may_carry }
@@ -11,14 +12,18 @@ import ./trucks { Truck }
 
 // Judges whether each truck in a JSON plan may cross each bridge on its route. Exits with 0 if all
 // may cross, 1 if any may not, 2 if the plan is refused and 3 if the output was lost. With
-// --reload, it exits with 0 if every truck and every piece goes, and otherwise with 1.
+// --bridge, only that bridge's verdicts count. With --reload, it exits with 0 if every truck and
+// every piece goes, and otherwise with 1.
 data Options {
   plan: cli.File?,                            // standard input if it's left out
+  bridge: Text?,                              // report on just the bridge with this name
   reload: Goal?,                              // print a loading sheet, in place of the report
   search_steps: Size = default_search_steps,  // how long to look for the least cargo to remove
-}
+} where bridge is none or reload is none, "--bridge can't be used with --reload"
 
-Options is cli.Cli { plan as "PLAN", reload as "--reload GOAL" }
+Options is cli.Cli {
+  plan as "PLAN", bridge as "--bridge NAME", reload as "--reload GOAL"
+}
 
 fn stop(exit_code: u8, message: Str) -> u8 {
   io.report(exit_code, "convoy: {system.unquoted_line(message)}")
@@ -37,6 +42,11 @@ spec fn is_report_code(exit_code: u8, plan: Plan) -> Bool {
   }
 }
 
+spec fn is_bridge_code(exit_code: u8, plan: Plan, name: Str) -> Bool {
+  checkpoint = find_checkpoint(plan.route, name) else return exit_code == 2
+  is_report_code(exit_code, Plan { ..plan, route: checkpoint.spans })
+}
+
 spec fn sheet_code(sheet: Sheet) -> Int {
   if any section in sheet.sections { section.load is none } { return 1 }
   if any counts in sheet.left_behind {
@@ -52,7 +62,9 @@ fn main() -> u8 {
   // A script that acts on the exit code is told just what the engineer's limits allow.
   claim every cli.read<Options> returned options {
     every read_plan returned plan {
-      if options.reload is none {
+      if options.bridge is some(name) {
+        is_bridge_code(result, plan, name)
+      } else if options.reload is none {
         is_report_code(result, plan)
       } else {
         (result == 2) == is_refused(plan.trucks)
@@ -66,6 +78,7 @@ fn main() -> u8 {
   options = cli.read<Options>("convoy") catch e { return cli.report(e) }
   source = io.reader_or_stdin(options.plan?.path()).read_all() catch e { return stop(2, "{e}") }
   plan = read_plan(source) catch e { return stop(2, "{e}") }
+  if options.bridge is some(name) { return print_bridge(plan, name, options.search_steps) }
   goal = options.reload else return print_report(plan, options.search_steps)
   print_sheet(plan, goal, options.search_steps)
 }
@@ -83,6 +96,27 @@ fn print_report(plan: Plan, search_steps: Size) -> u8 {
 
     if answer.trip.verdict == :do_not_cross { all_may_cross = false }
     sections.push(report.describe(truck, plan.route, answer))
+  }
+
+  finish(sections.join("\n"), all_may_cross)
+}
+
+fn print_bridge(plan: Plan, name: Str, search_steps: Size) -> u8 {
+  claim is_bridge_code(result, plan, name)
+
+  checkpoint = find_checkpoint(plan.route, name)
+    else return stop(2, "no bridge on the route is named \"{name}\"")
+
+  var sections = List<Text>(), all_may_cross = true
+  for at, truck in plan.trucks {
+    invariant all_may_cross == every done in plan.trucks[..at] { may_cross(done, checkpoint.spans) }
+
+    answer = assess_at(truck, checkpoint, search_steps) catch clearance.WouldTip {} {
+      return refuse_tipping(truck)
+    }
+
+    if answer.clearance.trip.verdict == :do_not_cross { all_may_cross = false }
+    sections.push(report.describe_at(truck, checkpoint, answer))
   }
 
   finish(sections.join("\n"), all_may_cross)

@@ -2,10 +2,12 @@
 import json
 import random
 import server/scenarios { CommandResult, run_command, start_command }
+import ./bridges { Bridge, Limits, Rating }
 import ./report_model { expected_report, without_commas }
-import ./samples { RouteSketch, TruckSketch, drawn_convoy, drawn_route }
+import ./samples { RouteSketch, TruckSketch, drawn_convoy, drawn_route, lorry }
 import ./sheet_model { expected_sheet }
-import ./trucks { Cargo }
+import ./trucks { Cargo, Pieces }
+import ./units { Kilograms, Position }
 
 const demo: [u8] = embed "../demo/plan.json"
 const demo_sheet: [u8] = embed "../demo/sheet.txt"
@@ -100,7 +102,8 @@ test "--reload refuses a truck that would tip, and over a million pieces" with s
 
 test "exits with 3 if the output is lost" with scenarios {
   with_tool(() => {
-    process = start_command(each("plan.json", "plan.json --reload alone"))
+    process =
+      start_command(each("plan.json", "plan.json --reload alone", "plan.json --bridge Gorge"))
     process.close_output()
     expect process.wait_for_exit(1m) == 3
   })
@@ -196,4 +199,184 @@ test "a damaged plan is refused or reloaded, and never panics" (position: u16, n
   plan = read_plan(source) catch _ { return }
   sheet = reload(plan.trucks, plan.route, :normally, search_steps: 1000) catch _ { return }
   _ = report.describe_sheet(plan.trucks, plan.route, sheet)
+}
+
+// The owner's worked examples of --bridge.
+const highway = Bridge {
+  name: "Highway",
+  span_m: 10,
+  rating: Rating {
+    normal: Limits { bending_knm: 600, axle_kg: 13_000, width_m: 4 },
+    alone: Limits { bending_knm: 700, axle_kg: 15_000, width_m: 4 },
+  },
+}
+
+const culvert = Bridge {
+  name: "Culvert",
+  span_m: 6,
+  rating: Rating {
+    normal: Limits { bending_knm: 100, axle_kg: 6000, width_m: 3 },
+    alone: Limits { bending_knm: 120, axle_kg: 7500, width_m: 3 },
+  },
+}
+
+fn carrying(name: Str, item: Str, count: Pieces, each_kg: Kilograms, at_m: Position) -> Truck {
+  Truck { ..lorry([Cargo { name: item, count, each_kg, at_m }]), name }
+}
+
+fn light() -> Truck { carrying("Light", "tents", 10, 60, 2) }
+fn maize() -> Truck { carrying("Maize", "maize", 120, 50, 3) }
+
+fn expect_report(name: Str, plan: Plan, exit_code: u8, stdout: Str) {
+  with_tool(() => {
+    expect run_command("--bridge '{name}'", input: json.encode(plan))
+      == CommandResult { exit_code, stdout }
+  })
+}
+
+test "--bridge narrows the demo's report" with scenarios {
+  expect_report("Mill Creek", read_plan(demo), exit_code: 1, """
+    Two-axle at Mill Creek: DO NOT CROSS
+      axles 6,086 + 11,914 = 18,000 kg, 2.5 m wide
+      Mill Creek: do not cross
+        worst bending 175.255 kN·m, with axle 2 at 3 m of 6 m
+        over the normal limits: bending 175.255 > 140 kN·m, axle 11,914 > 10,000 kg
+        over the alone limits: bending 175.255 > 165 kN·m
+      To cross Mill Creek at least alone, remove 900 kg:
+        generator: 1 of 1 (900 kg each, at 5.6 m)
+        checked again with axles 6,386 + 10,714 = 17,100 kg:
+          Mill Creek: cross alone
+      To cross Mill Creek normally, remove 2,100 kg:
+        rice: 3 of 160 (50 kg each, at 3 m)
+        water tank: 1 of 2 (1,050 kg each, at 4.4 m)
+        generator: 1 of 1 (900 kg each, at 5.6 m)
+        checked again with axles 6,393 + 9,507 = 15,900 kg:
+          Mill Creek: cross normally
+
+    Three-axle at Mill Creek: CROSS NORMALLY
+      axles 6,357 + 5,821 + 5,822 = 18,000 kg, 2.5 m wide
+      Mill Creek: cross normally
+        worst bending 133.64 kN·m, with axle 3 at 2.65 m of 6 m
+
+    """)
+}
+
+test "--bridge gives advice only for verdicts that are better than the heading's" with scenarios {
+  route: Route = [highway, culvert, Bridge { ..highway, name: "Town" }]
+  expect_report("Culvert", Plan { trucks: [light(), maize()], route }, exit_code: 0, """
+    Light at Culvert: CROSS NORMALLY
+      axles 3,300 + 2,300 = 5,600 kg, 2.5 m wide
+      Culvert: cross normally
+        worst bending 48.543 kN·m, with axle 1 at 3 m of 6 m
+
+    Maize at Culvert: CROSS ALONE
+      axles 4,500 + 6,500 = 11,000 kg, 2.5 m wide
+      Culvert: cross alone
+        worst bending 95.615 kN·m, with axle 2 at 3 m of 6 m
+        over the normal limits: axle 6,500 > 6,000 kg
+      To cross Culvert normally, remove 700 kg:
+        maize: 14 of 120 (50 kg each, at 3 m)
+        checked again with axles 4,325 + 5,975 = 10,300 kg:
+          Culvert: cross normally
+
+    """)
+}
+
+test "--bridge exits with 0 though another bridge refuses a truck" with scenarios {
+  plan = Plan { trucks: [carrying("Heavy", "rice", 160, 50, 3)], route: [culvert, highway] }
+  expect_report("Highway", plan, exit_code: 0, """
+    Heavy at Highway: CROSS NORMALLY
+      axles 5,000 + 8,000 = 13,000 kg, 2.5 m wide
+      Highway: cross normally
+        worst bending 228.194 kN·m, with axle 2 at 4.231 m of 10 m
+
+    """)
+}
+
+test "--bridge shows every span with the name, under the worst of their verdicts" with scenarios {
+  normal = Limits { bending_knm: 400, axle_kg: 9000, width_m: 3 }
+  first = Bridge { name: "Long Bridge", span_m: 12, rating: Rating { normal } }
+  route: Route = [first, highway, Bridge { ..culvert, name: "long bridge" }]
+  expect_report(" LONG  BRIDGE", Plan { trucks: [maize()], route }, exit_code: 0, """
+    Maize at Long Bridge: CROSS ALONE
+      axles 4,500 + 6,500 = 11,000 kg, 2.5 m wide
+      Long Bridge: cross normally
+        worst bending 241.378 kN·m, with axle 2 at 5.182 m of 12 m
+      long bridge: cross alone
+        worst bending 95.615 kN·m, with axle 2 at 3 m of 6 m
+        over the normal limits: axle 6,500 > 6,000 kg
+      To cross Long Bridge normally, remove 700 kg:
+        maize: 14 of 120 (50 kg each, at 3 m)
+        checked again with axles 4,325 + 5,975 = 10,300 kg:
+          Long Bridge: cross normally
+          long bridge: cross normally
+
+    """)
+}
+
+test "--bridge sends no truck over an unrated bridge" with scenarios {
+  route: Route = [highway, Bridge { name: "Old Ford", span_m: 8 }]
+  expect_report("Old Ford", Plan { trucks: [light()], route }, exit_code: 1, """
+    Light at Old Ford: DO NOT CROSS
+      axles 3,300 + 2,300 = 5,600 kg, 2.5 m wide
+      Old Ford: do not cross
+        worst bending 69.356 kN·m, with axle 1 at 4.821 m of 8 m
+        the bridge has no rating
+      No unloading lets it cross Old Ford at least alone.
+      No unloading lets it cross Old Ford normally.
+
+    """)
+}
+
+test "--bridge keeps the lines on width and steering" with scenarios {
+  rating = Rating {
+    normal: Limits { bending_knm: 400, axle_kg: 9000, width_m: 3 },
+    alone: Limits { bending_knm: 450, axle_kg: 9500, width_m: 3.1 },
+  }
+
+  wide = Truck { ..carrying("Wide", "tank", 1, 1000, 2), width_m: 3.2 }
+  plan = Plan {
+    trucks: [wide, carrying("Tail-heavy", "pump", 1, 2000, 7.6)],
+    route: [Bridge { name: "Bailey", span_m: 12, rating }, highway],
+  }
+
+  expect_report("Bailey", plan, exit_code: 1, """
+    Wide at Bailey: DO NOT CROSS
+      axles 3,500 + 2,500 = 6,000 kg, 3.2 m wide
+      Bailey: do not cross
+        worst bending 130.892 kN·m, with axle 1 at 6.833 m of 12 m
+        over the normal limits: width 3.2 > 3 m
+        over the alone limits: width 3.2 > 3.1 m
+      No unloading lets it cross Bailey at least alone.
+        (width is taken as fixed: if cargo makes it wide, enter it again without that cargo)
+      No unloading lets it cross Bailey normally.
+        (width is taken as fixed: if cargo makes it wide, enter it again without that cargo)
+
+    Tail-heavy at Bailey: CROSS NORMALLY
+      axles 1,200 + 5,800 = 7,000 kg, 2.5 m wide
+      too light in front to steer: 1,200 of 7,000 kg is under 20%
+      Bailey: cross normally
+        worst bending 183.077 kN·m, with axle 2 at 5.657 m of 12 m
+
+    """)
+}
+
+test "--bridge refuses an unknown name, --reload, and a truck that would tip" with scenarios {
+  input = json.encode(Plan { trucks: [light()], route: [culvert, highway] })
+  with_tool(() => {
+    expect run_command("--bridge Culver", input: input) == CommandResult {
+      exit_code: 2,
+      stderr: "convoy: no bridge on the route is named \"Culver\"\n",
+    }
+
+    expect run_command("--bridge Culvert --reload alone", input: input) == CommandResult {
+      exit_code: 2,
+      stderr: "convoy: --bridge can't be used with --reload (see --help)\n",
+    }
+
+    expect run_edited(`"at_m": 3.6`, `"at_m": 36`, "--bridge Gorge") == CommandResult {
+      exit_code: 2,
+      stderr: "convoy: Three-axle: its cargo would lift an axle off the road\n",
+    }
+  })
 }
