@@ -3,7 +3,8 @@ import json
 import random
 import server/scenarios { CommandResult, run_command, start_command }
 import ./bridges { Bridge, Limits, Rating }
-import ./report_model { expected_report, without_commas }
+import ./checkpoints { Checkpoint }
+import ./report_model { expected_at, expected_report, without_commas }
 import ./samples { RouteSketch, TruckSketch, drawn_convoy, drawn_route, lorry }
 import ./sheet_model { expected_sheet }
 import ./trucks { Cargo, Pieces }
@@ -142,6 +143,50 @@ test "the report and the exit code are those of each truck's assessment" (
 
     expect without_commas(run.stdout) == sections.join("\n")
     expect run.exit_code == exit_code and run.stderr == ""
+  })
+}
+
+test "with --bridge, the report and the exit code are that bridge's part of the assessment" (
+  first: TruckSketch,
+  others: List<TruckSketch>,
+  way: RouteSketch,
+  is_shown: [Bool; 4],
+  search_steps: u8,
+) with scenarios {
+  var convoy = List<Truck>()
+  for at, sketch in others.first_items(2) + [first] {
+    truck = TruckSketch { ..sketch, cargo: sketch.cargo.first_items(5) }.truck()
+    convoy.push(Truck { ..truck, name: "truck {at}" })
+  }
+
+  var route = way.route_for(convoy[convoy.size / 2]), shown = List<Int>(), rest = List<Bridge>()
+  for at in 0..route.size {
+    if not is_shown[at] {
+      rest.push(route[at])
+      continue
+    }
+
+    route[at].name = ["Long Span", "long span", "LONG  SPAN", " Long span"][at]
+    shown.push(at)
+  }
+
+  with_tool(() => {
+    input = json.encode(Plan { trucks: convoy, route })
+    run = run_command("--bridge 'long Span' --search-steps {search_steps}", input: input)
+    if shown.is_empty() or convoy.any(truck => truck.axles() is none) {
+      expect run.exit_code == 2 and run.stdout == ""
+      return
+    }
+
+    checkpoint = Checkpoint { spans: shown.map(at => route[at]), others: rest }
+    var sections = List<Text>()
+    for truck in convoy {
+      sections.push(expected_at(truck, route, shown, assess_at(truck, checkpoint, search_steps)))
+    }
+
+    expect without_commas(run.stdout) == sections.join("\n")
+    expect run.exit_code == if run.stdout.contains("DO NOT CROSS") { 1 } else { 0 }
+    expect run.stderr == ""
   })
 }
 

@@ -2,6 +2,7 @@
 // from the assessment: it finds the reasons for a refusal itself, and unloads the truck by the
 // counts to judge it afresh, as a planner would.
 import ./bridges { Bridge, Crossing, Limits, Verdict }
+import ./checkpoints { LocalClearance }
 import ./clearance { Advice, Clearance, assess }
 import ./routes { Route }
 import ./trucks { Axles, Truck }
@@ -21,6 +22,35 @@ pub fn expected_report(truck: Truck, route: Route, clearance: Clearance) -> Text
   }
 
   for advice in clearance.advice { text += advice_lines(truck, route, advice) }
+  text
+}
+
+// The section for one bridge's spans, whose verdicts and figures are those of the whole route's
+// report.
+pub fn expected_at(truck: Truck, route: Route, shown: [Int], answer: LocalClearance) -> Text {
+  trip = (assess(truck, route, search_steps: 0) catch _ { panic("the truck tips") }).trip
+  spans: Route = shown.map(at => route[at])
+  name = spans[0].name
+  verdicts = shown.map(at => trip.crossings[at].verdict)
+  worst = Verdict.all.last_where(verdict => verdicts.has(verdict)) else panic("it has a span")
+  var text = "{truck.name} at {name}: {words(worst).upper_ascii()}\n"
+  text += "  {weighing(truck, trip.axles)}, {thousandths(truck.width_m.units)} m wide\n"
+  text += steering_line(truck, trip.axles)
+  for at in shown {
+    text += crossing_lines(truck, trip.axles, route[at], trip.crossings[at])
+  }
+
+  for goal in Verdict.all[..Int(worst)].reversed() {
+    advice = answer.clearance.advice.first_where(each => each.goal == goal) else panic("no advice")
+    lines = advice_lines(truck, spans, advice).replace("every bridge", name)
+    text += if answer.blocked.has(goal) {
+      "{lines.trim_suffix(".\n")} and suits the other bridges.\n"
+        + "    (another bridge would refuse it or give a worse verdict: see the whole report)\n"
+    } else {
+      lines
+    }
+  }
+
   text
 }
 
