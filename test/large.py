@@ -43,6 +43,24 @@ check([truck("many axles", axles=40, items=8)], bridges=40)
 check([truck("hard to steer", axles=2, items=2000, least_front_percent=50)], bridges=500)
 
 
+def check_bridge(trucks, route, name, spans):
+    """Each truck is too heavy for that bridge, and gets both unloadings with just its lines."""
+    plan = json.dumps({"trucks": trucks, "route": route})
+    command = [os.environ["PROGRAM"], "--bridge", name]
+    run = subprocess.run(command, input=plan, encoding="utf-8", capture_output=True)
+    assert (run.returncode, run.stderr) == (1, ""), (run.returncode, run.stderr)
+
+    assert run.stdout.count(f"To cross {name} ") == 2 * len(trucks)
+    shown = re.findall(r"^ +(bridge \d+): ", run.stdout, re.MULTILINE)
+    assert shown == [name] * (3 * spans * len(trucks)), len(shown)
+
+
+# What is enough for the shortest span is too heavy for others, so the search has to run again.
+convoy = [truck(f"truck {i}", axles=2 + i % 4, items=10) for i in range(500)]
+check_bridge(convoy, [bridge(i) for i in range(500)], "bridge 0", spans=1)
+check_bridge(convoy[:4], [bridge(i % 40) for i in range(20_000)], "bridge 0", spans=500)
+
+
 def check_reload(trucks, route, left_kg):
     """All the cargo is on a truck that stays behind, so what isn't left has to be put on others."""
     plan = json.dumps({"trucks": trucks, "route": route})
