@@ -3,10 +3,12 @@ pub module
 
 import ./bridges { Bridge, Rating, Verdict }
 import ./clearance { Advice, Clearance, WouldTip, advise, assess, default_search_steps }
-import ./routes { Route }
+import ./routes { Route, axles_decide, may_carry, route_allows }
 import ./trucks { Axles, Truck }
 import ./units { Length }
-import ./unloading { Unloading, check_unloading }
+import ./unloading { Unloading, check_unloading, is_enough }
+
+part proofs/checkpoints
 
 // A route, as it's seen from one of its bridges.
 pub data Checkpoint {
@@ -20,9 +22,6 @@ pub data LocalClearance {
   blocked: List<Verdict>,
 }
 
-// The worst verdict that another bridge may give once cargo has come off.
-data Demand { bridge: read Bridge, verdict: Verdict }
-
 pub fn Checkpoint.name(self) -> Str { @spans[0].name }
 
 // The advice is for crossing this bridge, but it's checked on every bridge of the route, since
@@ -32,16 +31,63 @@ pub fn assess_at(
   checkpoint: Checkpoint,
   search_steps: Size = default_search_steps,
 ) -> LocalClearance fails WouldTip {
-  spans = checkpoint.spans
-  here = assess(truck, spans, search_steps)
-  if here.advice.all(advice => advice.unloading is none) {
-    return LocalClearance { clearance: here, blocked: [] }
+  claim fails == truck.tips_under(truck.burden())
+
+  // The other bridges change no verdict or figure at this one.
+  claim if succeeds { result.clearance.trip.is_of(truck, checkpoint.spans) }
+  claim if succeeds {
+    every goal: Verdict {
+      result.clearance.trip.verdict.meets(goal)
+        == may_carry(truck, truck.burden(), checkpoint.spans, goal)
+    }
   }
 
-  demands = checkpoint.others.map(bridge => demand_of(bridge, here.trip.axles, truck.width_m))
-  var checked = here.advice.map(advice => suit_others(truck, spans, demands, advice, search_steps))
-  if checked is [alone, normally] {
-    checked = [alone.improved_by(normally.unloading), normally.improved_by(alone.unloading)]
+  // There is advice for each verdict that's better than this bridge's, and for no other.
+  claim if succeeds {
+    result.clearance.advice.map(advice => advice.goal) == match result.clearance.trip.verdict {
+      :cross_normally => []
+      :cross_alone => [:cross_normally]
+      :do_not_cross => [:cross_alone, :cross_normally]
+    }
+  }
+
+  // A driver who follows any advice gets the promised crossing here and can steer. No bridge that
+  // the report leaves out refuses the lighter truck, or stops letting it cross normally.
+  claim if succeeds {
+    every advice in result.clearance.advice {
+      checkpoint.is_safe(advice, truck, result.clearance.trip.axles)
+    }
+  }
+
+  // Unless the search ran out of steps, no such unloading is missed, and the one offered is the
+  // least.
+  claim if succeeds {
+    every advice in result.clearance.advice {
+      checkpoint.is_least(advice, truck, result.clearance.trip.axles)
+    }
+  }
+
+  // This bridge isn't blamed for the others: a goal that isn't blocked, and has no unloading, would
+  // have none if the route had no other bridge.
+  claim if succeeds {
+    every advice in result.clearance.advice {
+      if advice.unloading is none and not result.blocked.has(advice.goal) {
+        advice.is_best(truck, checkpoint.spans)
+      }
+    }
+  }
+
+  here = assess(truck, checkpoint.spans, search_steps)
+  before = here.trip.axles
+  checked: List<Advice> = match here.advice {
+    [] => []
+    [only] => [checkpoint.recheck(only, truck, before, search_steps)]
+    [first, second] => {
+      alone = checkpoint.recheck(first, truck, before, search_steps)
+      normally = checkpoint.recheck(second, truck, before, search_steps)
+      [alone.improved_by(normally.unloading), normally.improved_by(alone.unloading)]
+    }
+    else => panic("there are only two better verdicts")
   }
 
   var blocked = List<Verdict>()
@@ -54,41 +100,75 @@ pub fn assess_at(
   LocalClearance { clearance: Clearance { ..here, advice: checked }, blocked }
 }
 
-// The other bridges' verdicts aren't shown, so none of them may be a refusal, or get worse.
-fn demand_of(bridge: Bridge, axles: Axles, width_m: Length) -> Demand {
-  is_normal = bridge.judge(axles, width_m).verdict == :cross_normally
-  Demand { bridge, verdict: if is_normal { :cross_normally } else { :cross_alone } }
-}
-
-// Keeps the advice for the spans if it meets the demands, and otherwise searches again with them.
-fn suit_others(
-  truck: Truck,
-  spans: Route,
-  demands: [Demand],
+// Keeps the spans' advice if it suits the other bridges, and otherwise searches again with them.
+fn Checkpoint.recheck(
+  self,
   advice: Advice,
+  truck: Truck,
+  before: Axles,
   search_steps: Size,
 ) -> Advice {
-  first = advice.unloading else return advice
-  if meets_all(first, demands) { return advice }
+  proved require advice.goal != :do_not_cross
+  proved require advice.is_sound(truck, @spans) and advice.is_best(truck, @spans)
+  proved require if advice.unloading is some(offer) { truck.steers_on(offer.trip.axles) }
+  claim result.goal == advice.goal
+  claim @is_safe(result, truck, before)
+  claim @is_least(result, truck, before)
+  claim if advice.unloading is none { result == advice }
 
-  route: Route = spans + demands.map(demand => demand.as_bridge())
+  first = advice.unloading else return advice
+  if @accepts(before, first.trip.axles, truck.width_m) { return advice }
+
+  route = @search_route(before, truck.width_m)
   again = advise(truck, route, advice.goal, search_steps)
+  prove every rival: List<Int> {
+    if @is_enough(truck, rival, before, advice.goal) { is_enough(truck, rival, route, advice.goal) }
+  } by {
+    search_misses_nothing(self, route, truck, rival, before, advice.goal)
+  }
+
   found = again.unloading else return again
-  offer = check_unloading(truck, found.removed, spans) else panic("the spans refused the load")
-  if not meets_all(offer, demands) { panic("another bridge refused the load") }
+  offer = check_unloading(truck, found.removed, @spans) else panic("the spans refused the load")
+  if not offer.trip.verdict.meets(advice.goal)
+      or not @accepts(before, offer.trip.axles, truck.width_m) {
+    panic("the search's proposal missed its goal")
+  }
+
   Advice { ..again, unloading: offer }
 }
 
-fn meets_all(offer: Unloading, demands: [Demand]) -> Bool {
-  demands.all(demand => {
-    demand.bridge.judge(offer.trip.axles, offer.lighter.width_m).verdict.meets(demand.verdict)
-  })
+// The other bridges' verdicts aren't shown, so none of them may be a refusal, or get worse.
+fn Checkpoint.accepts(self, before: Axles, after: Axles, width_m: Length) -> Bool {
+  claim result == @suits_others(before, after, width_m)
+
+  @others.all(
+    bridge => bridge.judge(after, width_m).verdict.meets(verdict_needed(bridge, before, width_m))
+  )
 }
 
-// The search has one goal for all its bridges. So it's given this stand-in, which a load crosses
-// normally if it meets the demand, and otherwise not at all.
-fn Demand.as_bridge(self) -> Bridge {
-  rating = @bridge.rating else return @bridge
-  limits = if @verdict == :cross_normally { rating.normal } else { rating.alone else rating.normal }
-  Bridge { ..@bridge, rating: limits.map(normal => Rating { normal }) }
+fn verdict_needed(bridge: Bridge, before: Axles, width_m: Length) -> Verdict {
+  if bridge.judge(before, width_m).verdict == :cross_normally {
+    :cross_normally
+  } else {
+    :cross_alone
+  }
+}
+
+fn Checkpoint.search_route(self, before: Axles, width_m: Length) -> Route {
+  claim @is_searched_by(result, before, width_m)
+
+  @spans + @others.map(bridge => stand_in(bridge, before, width_m))
+}
+
+// The search has one goal for all its bridges. So it's given this in place of another bridge, and
+// a load that suits that one crosses this normally. Any other is refused.
+fn stand_in(bridge: Bridge, before: Axles, width_m: Length) -> Bridge {
+  claim every after: Axles {
+    if is_suited(bridge, before, after, width_m) { result.allows(after, width_m, :cross_normally) }
+  }
+
+  rating = bridge.rating else return bridge
+  is_normal = verdict_needed(bridge, before, width_m) == :cross_normally
+  limits = if is_normal { rating.normal } else { rating.alone else rating.normal }
+  Bridge { ..bridge, rating: limits.map(normal => Rating { normal }) }
 }

@@ -4,6 +4,7 @@ pub module
 import json { Json }
 import printf { replace_control_chars }
 import unicode
+import ./bridges { Bridge }
 import ./checkpoints { Checkpoint }
 import ./routes { Route }
 import ./trucks { Truck }
@@ -22,6 +23,13 @@ pub fn read_plan(source: [u8]) -> Plan fails json.Error { json.decode_strict<Pla
 
 // Matches the name as trucks' names are compared. This is none if no bridge has it.
 pub fn find_checkpoint(route: Route, name: Str) -> Checkpoint? {
+  // No bridge is lost, so an unloading is checked on all of them, and none is made up.
+  claim if result is some(checkpoint) {
+    every bridge: Bridge {
+      route.has(bridge) == (checkpoint.spans.has(bridge) or checkpoint.others.has(bridge))
+    }
+  }
+
   wanted = as_read(name)
   spans = route.filter(bridge => as_read(bridge.name) == wanted)
   if spans.is_empty() { return none }
