@@ -73,6 +73,5 @@ proof fn search_misses_nothing(
     }
   } by {
     axles_decide(truck, burden, after, checkpoint.spans, goal)
-    axles_decide(truck, burden, after, route, goal)
   }
 }
