@@ -52,6 +52,33 @@ enough. Running out takes a few seconds for each piece of advice, so 20 trucks o
 a minute. With `--search-steps 10000` they take a second. The advice for sacks is then nearly as good,
 but for pallets it may remove a few hundred kilograms more.
 
+## One bridge
+
+    tmp/main demo/plan.json --bridge "Mill Creek"
+
+`--bridge NAME` narrows the report for whoever waves trucks onto that bridge. A section begins:
+
+    Two-axle at Mill Creek: DO NOT CROSS
+      axles 6,086 + 11,914 = 18,000 kg, 2.5 m wide
+      Mill Creek: do not cross
+
+The other bridges' lines are left out, and there is advice for each verdict that is better than the
+heading's, as in `To cross Mill Creek normally, remove 2,100 kg:`. Case and spacing don't matter in
+NAME. If several entries of the route have it, all are shown, and the heading has their worst verdict.
+
+**An unloading is still checked on every bridge of the route,** since taking off overhanging cargo
+makes the far axles heavier. It has to **suit** the bridges that aren't shown: each lets the lighter
+truck cross, and normally if it did before. So the advice may remove more than this bridge alone needs.
+If only the other bridges stand in the way, as an unrated one always does, the report says:
+
+    No unloading lets it cross Mill Creek normally and suits the other bridges.
+      (another bridge would refuse it or give a worse verdict: see the whole report)
+
+The command exits with 1 if any heading says DO NOT CROSS, and otherwise with 0, even if another bridge
+refuses a truck. Codes 2 and 3 are as for the whole report. A NAME that matches no bridge is refused
+with 2, and so is `--bridge` with `--reload`. Advice that doesn't suit the other bridges at first takes
+a second search, with as many steps again.
+
 ## Reloading
 
     tmp/main demo/plan.json --reload alone
@@ -86,7 +113,8 @@ that every truck crosses at least that well. [The demo's sheet](demo/sheet.txt) 
 
 **Its limits.** A plan can't say which cargo is wide, so a truck that takes a piece counts as at least
 as wide as the piece's own truck was entered. Nothing moves, then, from a truck that is too wide for
-the goal. And only this one sharing is tried: another might leave less behind.
+the goal. And only this one sharing is tried: another might leave less behind. `urgent` doesn't
+decide what comes off a truck, so an urgent piece can be left behind while ordinary cargo stays on.
 
 The command exits with 0 if every truck and every piece goes, and otherwise with 1. Codes 2 and 3 are
 as for the report, and a plan of over 1,000,000 pieces is refused too. Each piece that moves is judged
@@ -127,6 +155,10 @@ Its `steering` has the front group's load, the total weight, the least percentag
 It fails with `WouldTip` if the cargo would lift an axle. `plans.read_plan` reads the JSON, and
 `report.describe` words an answer. Only src/main.stet does any input or output.
 
+For one bridge, `plans.find_checkpoint(route, name)` parts the route into that bridge's `spans` and the
+`others`. `assess_at(truck, checkpoint)` in src/checkpoints.stet returns a `clearance` for the spans,
+and the goals that are `blocked` by the others. `report.describe_at` words it.
+
 `reload(convoy, route, goal)` in src/reloading.stet returns the loading sheet as data. It has a section
 for each truck, whose `advice` says what comes off, and whose `load` has what is put on, the loaded
 truck and its trip. A truck that stays behind has no load. `left_behind` has a count for each truck
@@ -156,13 +188,18 @@ would tip or there are too many pieces. `report.describe_sheet` words it.
   the goal and can steer, and crossing alone never takes more unloading than crossing normally.
 - The assessment says that a truck can steer exactly when its front group bears its least share. That
   share never changes a verdict, an axle load or a bending figure of the truck as it was entered.
+- At one bridge, the axle loads, verdicts and figures are those that the whole route's assessment has
+  for its spans, and there is advice for each verdict that is better than their worst. Unless the
+  search ran out of steps, that advice is the least that reaches the goal, can steer and suits the
+  other bridges, or there is none. Finding the bridge by its name loses none of the route's others.
 - Reloading takes nothing off a truck that reaches the goal and can steer as it is. Unless the search
   ran out of steps, any other truck gives up the least that will do, and only stays behind if no
   unloading would. No truck goes on a route with an unrated bridge. A convoy is refused exactly when
   it has over 1,000,000 pieces or a truck that would tip.
 
 Once the command has read a plan, it's proved to exit with 0 only if the limits let every truck
-cross, with 1 only if they don't, and with 2 only if a truck would tip. With `--reload`, it exits with
+cross, with 1 only if they don't, and with 2 only if a truck would tip. With `--bridge`, the same
+holds of that bridge's limits, and it exits with 2 if none has the name. With `--reload`, it exits with
 0 only if the sheet leaves no truck or piece behind, with 1 only if it leaves some, and with 2 exactly
 when the convoy is refused.
 
@@ -173,8 +210,9 @@ not the text that the command reads or prints.
 
 **Checked on every call,** with a proof that the check can't be skipped: an unloading only removes
 cargo that is on the truck, and the lighter truck, judged afresh on every bridge of the route, gets
-the promised crossing and has at least its least share of weight on the front group. So are these,
-for a loading sheet:
+the promised crossing and has at least its least share of weight on the front group. Advice at one
+bridge promises its crossing there, and is checked to suit every other. These are checked too, for a
+loading sheet:
 - No piece is lost or made up: each is on one truck that goes, or is counted as left behind.
 - Every truck that goes is judged afresh with its final load and width on every bridge, reaches the
   goal, can steer, and overfills no place.
@@ -194,9 +232,11 @@ A sheet that failed one of those checks would stop the program, and so would ove
 - That the report's verdicts, figures, reasons and counts are those of the assessment, and that its
   lines on steering and width appear just when they should, against a separate model of the report on
   generated plans.
+- That `--bridge` shows just the entries with that name and words them as above, and that it blames the
+  other bridges exactly when only they stand in the way.
 - That reloading places the pieces in the order above and passes its checks, and that the printed sheet
   says what was done, against a model that places one piece at a time on generated plans.
 - That a truck gives up just what its advice says, even if the search is cut short, and that `spare`
   and `urgent` change no report.
-- Reading the plan, telling the trucks' names apart, and the exit codes for a plan that can't be read
-  and for lost output.
+- Reading the plan, telling the trucks' names apart, and the exit codes for a plan that can't be read,
+  for `--bridge` with `--reload`, and for lost output.
