@@ -19,7 +19,7 @@ data Options {
   bridge: Text?,                              // report on just the bridge with this name
   reload: Goal?,                              // print a loading sheet, in place of the report
   search_steps: Size = default_search_steps,  // how long to look for the least cargo to remove
-} where bridge is none or reload is none, "--bridge can't be used with --reload"
+}
 
 Options is cli.Cli {
   plan as "PLAN", bridge as "--bridge NAME", reload as "--reload GOAL"
@@ -76,6 +76,10 @@ fn main() -> u8 {
   claim every reload returned sheet { result == 3 or result == sheet_code(sheet) }
 
   options = cli.read<Options>("convoy") catch e { return cli.report(e) }
+  if options.bridge is not none and options.reload is not none {
+    return cli.report(cli.invalid("convoy", "--bridge can't be used with --reload"))
+  }
+
   source = io.reader_or_stdin(options.plan?.path()).read_all() catch e { return stop(2, "{e}") }
   plan = read_plan(source) catch e { return stop(2, "{e}") }
   if options.bridge is some(name) { return print_bridge(plan, name, options.search_steps) }
