@@ -177,36 +177,47 @@ would tip or there are too many pieces. `report.describe_sheet` words it.
   reported axle and within half a millimetre of the reported place.
 - A truck gets the best kind of crossing whose limits it meets, in its bending at every position, its
   axle loads and its width. Its verdict for the route is its worst on any bridge.
-- A bridge with no rating is never declared passable. Nor is a route that has one, and no unloading
-  is offered for that route.
+- A bridge with no rating is never declared passable. Nor is a route that has one: no unloading is
+  offered for it, and no reloaded truck goes on it.
+- The share of weight that a truck needs to steer never changes a verdict, an axle load or a bending
+  figure of the truck as it was entered.
 - There is advice for each better verdict. The kilograms to remove are the difference between the
   truck's weight and the lighter truck's.
-- Unless the advice says that the search ran out of steps, no smaller unloading would both reach the
-  goal and leave a truck that can steer, and if it offers none, there is none. That takes the truck's
-  width as fixed, even if cargo makes it wide.
+
+For the whole route:
+- The assessment says that a truck can steer exactly when its front group bears its least share.
+- Unless the advice says that the search ran out of steps, it is the least unloading that reaches the
+  goal and leaves a truck that can steer. If it offers none, there is none.
 - Even if the search ran out of steps, an unloading is offered whenever the empty truck would reach
   the goal and can steer, and crossing alone never takes more unloading than crossing normally.
-- The assessment says that a truck can steer exactly when its front group bears its least share. That
-  share never changes a verdict, an axle load or a bending figure of the truck as it was entered.
-- At one bridge, the axle loads, verdicts and figures are those that the whole route's assessment has
-  for its spans, and there is advice for each verdict that is better than their worst. Unless the
-  search ran out of steps, that advice is the least that reaches the goal, can steer and suits the
-  other bridges, or there is none. Finding the bridge by its name loses none of the route's others.
-- Reloading takes nothing off a truck that reaches the goal and can steer as it is. Unless the search
-  ran out of steps, any other truck gives up the least that will do, and only stays behind if no
-  unloading would. No truck goes on a route with an unrated bridge. A convoy is refused exactly when
-  it has over 1,000,000 pieces or a truck that would tip.
 
-Once the command has read a plan, it's proved to exit with 0 only if the limits let every truck
-cross, with 1 only if they don't, and with 2 only if a truck would tip. With `--bridge`, the same
-holds of that bridge's limits, and it exits with 2 if none has the name. With `--reload`, it exits with
-0 only if the sheet leaves no truck or piece behind, with 1 only if it leaves some, and with 2 exactly
-when the convoy is refused.
+At one bridge:
+- The axle loads, and the verdict and figures of each span that is shown, are the same as for the
+  whole route.
+- Unless the search ran out of steps, the advice is the least unloading that reaches the goal there,
+  leaves a truck that can steer, and suits every entry of the route that isn't shown. If it offers
+  none, there is none.
+
+For reloading:
+- Nothing comes off a truck that reaches the goal and can steer as it is. Unless the search ran out of
+  steps, any other truck gives up the least that will do, and only stays behind if no unloading would.
+- A convoy is refused exactly when it has over 1,000,000 pieces or a truck that would tip.
+
+For the exit code, once the command has read a plan:
+- It is 0 only if the limits let every truck cross, 1 only if they don't, and 2 only if a truck would
+  tip.
+- With `--bridge`, the same holds for the spans that were found by NAME. If none was found, it is 2.
+- With `--reload`, it is 0 only if the sheet leaves no truck or piece behind, 1 only if it leaves some,
+  and 2 exactly when the convoy is refused.
 
 **Where the proofs stop.** They take the model as given: a rigid truck on two groups of axles, each
-axle a point load, and the textbook's formula for a simple span. They don't show that a call returns,
-or that the search finishes within its steps. They cover the numbers that the library returns, and
-not the text that the command reads or prints.
+axle a point load, a width that unloading doesn't change, and the textbook's formula for a simple
+span. They don't show that a call returns, or that the search finishes within its steps. They cover
+the numbers that the library returns, and not the text that the command reads or prints.
+
+**Finding a bridge's spans by name is only tested.** A span that is missed counts for neither the
+heading nor the exit code of `--bridge`, even if it would refuse the truck. [REVIEWS.md](REVIEWS.md)
+has spellings that are missed today, so give all of a bridge's spans exactly the same name.
 
 **Checked on every call,** with a proof that the check can't be skipped: an unloading only removes
 cargo that is on the truck, and the lighter truck, judged afresh on every bridge of the route, gets
@@ -232,8 +243,9 @@ A sheet that failed one of those checks would stop the program, and so would ove
 - That the report's verdicts, figures, reasons and counts are those of the assessment, and that its
   lines on steering and width appear just when they should, against a separate model of the report on
   generated plans.
-- That `--bridge` shows just the entries with that name and words them as above, and that it blames the
-  other bridges exactly when only they stand in the way.
+- That `--bridge` words its spans as above, and that it blames the other bridges exactly when only they
+  stand in the way.
+- That the line on steering is right with `--bridge`, and for a truck that stays behind.
 - That reloading places the pieces in the order above and passes its checks, and that the printed sheet
   says what was done, against a model that places one piece at a time on generated plans.
 - That a truck gives up just what its advice says, even if the search is cut short, and that `spare`
