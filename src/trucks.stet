@@ -86,6 +86,9 @@ pub fn Truck.axles(self) -> Axles? {
     if result is some(axles) { loads_are_fair(self, axles) }
   }
 
+  // Every verdict on a truck rests on these loads, so none is given if a group is too spread out.
+  claim if result is some(axles) { @has_close_groups(axles) }
+
   @axles_under(@payload())
 }
 
@@ -303,6 +306,13 @@ pub spec fn Truck.is_shared_evenly(self, axles: [Axle]) -> Bool {
           <= 1
       }
     }
+  }
+}
+
+// No axle is more than 3 m behind the one before it, unless it's the first of the rear group.
+pub spec fn Truck.has_close_groups(self, axles: [Axle]) -> Bool {
+  every at in 1..axles.size {
+    at == @front_axles or axles[at].offset_mm - axles[at - 1].offset_mm <= 3000
   }
 }
 
