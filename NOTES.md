@@ -32,12 +32,14 @@
 15. Without `--reload`, neither `spare` nor `urgent` changes any answer.
 16. A bridge's verdict and figures are the same with `--bridge` as without it.
 17. Without `--bridge`, the report and the sheet cover every bridge on the route.
+18. No truck gets a verdict if neighbouring axles of one group are over 3 m apart.
 
 ## Other rules
 - The engineer gives two sets of limits, both for one truck: `normal`, which has to leave room for
   the other traffic on the span, and `alone`. No factor is added to either.
 - A truck is rigid, on a front and a rear group of axles, and the axles of a group take equal parts
-  of the group's share. A plan can't say that a truck is a semi-trailer, so one is judged as rigid.
+  of the group's share.
+- A truck that is refused as a trailer is named by its position, counting from 0, as in `trucks[1]`.
 - Only whole pieces are removed. The least unloading is the one with the fewest kilograms, whether or
   not they're urgent.
 - The search takes up to 1,000,000 steps by default, though fewer would be far quicker.

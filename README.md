@@ -9,6 +9,12 @@ convoy, so that cargo which comes off one truck goes on another.
 It covers rigid trucks, without trailers, on simple spans. It adds nothing for impact, other traffic
 or the span's own weight, so the engineer's limits have to allow for those.
 
+**A trailer or semi-trailer can't be judged,** and a plan can't say what is articulated. So if two
+neighbouring axles of the same group, front or rear, are more than 3 m apart, the whole plan is refused,
+whatever the options. Exactly 3 m is accepted, and the gap between the groups doesn't count. This rule
+can refuse an unusual rigid truck. It can also miss a short trailer, which is then judged as rigid and
+may be cleared for a bridge that it overloads.
+
 ## Running it
 
     stet build
@@ -127,7 +133,7 @@ A plan is JSON, with a list of `trucks` and a `route` of bridges.
 | A truck's field | Meaning |
 |-|-|
 | `name`, `width_m` | The width includes the cargo. |
-| `axle_spacings_m` | The distance from each axle to the next, from front to rear. |
+| `axle_spacings_m` | The distance from each axle to the next, from front to rear. Within a group, at most 3 m. |
 | `empty_axle_kg` | The weight on each axle with no cargo, but with fuel and crew. |
 | `front_axles` | How many axles are in the front group: 1, or 2 for twin steering. The rest are the rear group. |
 | `least_front_percent` | The share of its total weight that the front group needs to steer: a whole number from 0 to 100, or 20 if left out. With 0, steering never matters. |
@@ -155,6 +161,9 @@ Its `steering` has the front group's load, the total weight, the least percentag
 It fails with `WouldTip` if the cargo would lift an axle. `plans.read_plan` reads the JSON, and
 `report.describe` words an answer. Only src/main.stet does any input or output.
 
+A `Truck` can't hold what a plan may not, such as a group with axles over 3 m apart. `read_plan` fails
+for one, and code that builds one panics.
+
 For one bridge, `plans.find_checkpoint(route, name)` parts the route into that bridge's `spans` and the
 `others`. `assess_at(truck, checkpoint)` in src/checkpoints.stet returns a `clearance` for the spans,
 and the goals that are `blocked` by the others. `report.describe_at` words it.
@@ -169,6 +178,8 @@ would tip or there are too many pieces. `report.describe_sheet` words it.
 
 **Proved,** for every call of the library that returns:
 - A truck's axle loads add up exactly to its total weight in kilograms.
+- No truck gets axle loads, and so none gets a verdict, if neighbouring axles of one group are over 3 m
+  apart.
 - Each axle is where the spacings put it. The two groups' shares balance the cargo to within half a
   kilogram, and the shares of a group's axles differ by at most a kilogram. A truck is refused as
   tipping exactly when that would leave an axle with less than 1 kg.
@@ -250,5 +261,6 @@ A sheet that failed one of those checks would stop the program, and so would ove
   says what was done, against a model that places one piece at a time on generated plans.
 - That a truck gives up just what its advice says, even if the search is cut short, and that `spare`
   and `urgent` change no report.
+- That the rule on trailers refuses no other truck, on every layout of up to five axles.
 - Reading the plan, telling the trucks' names apart, and the exit codes for a plan that can't be read,
   for `--bridge` with `--reload`, and for lost output.

@@ -59,7 +59,12 @@ test "the reported bending occurs where it says, and no step of a roll exceeds i
   sketch: TruckSketch,
   length: u8,
 ) {
-  axles = sketch.truck().axles() else return
+  // Bending knows nothing of groups, so any of the axles may be far apart.
+  var axles: List<Axle> = sketch.truck().axles() else return
+  for at in 1..axles.size {
+    axles[at].offset_mm = axles[at - 1].offset_mm + sketch.axles[at].spacing_mm(is_in_group: false)
+  }
+
   span_mm = 2000 + 113 * Int(length)
   worst = worst_position(axles, Metres.units(span_mm))
   reported = F64(worst.bending_knm.units)

@@ -46,13 +46,15 @@ test "a truck that would tip gets no verdict" {
 }
 
 // These types reach the ends of what a plan may hold, with three axles and three items of cargo.
-type Spacing = Length where it <= 500
+type GroupSpacing = Length where it <= 3
+type Wheelbase = Length where it <= 997
 type Piece = Int where 1 <= it <= 1000
 type Count = Int where 0 <= it <= 100_000
 type EmptyAxle = Int where 1 <= it <= 233_333_333
 
 test "extreme sizes don't overflow, and the check accepts what the search proposes" (
-  spacings: [Spacing; 2],
+  within_m: GroupSpacing,
+  between_m: Wheelbase,
   empty_kg: [EmptyAxle; 3],
   items: [(Count, Piece, Position); 3],
   is_twin_steer: Bool,
@@ -62,7 +64,7 @@ test "extreme sizes don't overflow, and the check accepts what the search propos
   truck = Truck {
     name: "extreme",
     width_m: normal.width_m,
-    axle_spacings_m: spacings.map(spacing => spacing),
+    axle_spacings_m: if is_twin_steer { [within_m, between_m] } else { [between_m, within_m] },
     front_axles: if is_twin_steer { 2 } else { 1 },
     empty_axle_kg: empty_kg.map(kg => kg),
     cargo: items.map(((count, each_kg, at_m)) => Cargo { name: "item", count, each_kg, at_m }),

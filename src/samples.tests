@@ -51,15 +51,23 @@ pub data TruckSketch {
   steering: u8,
 }
 
+// The axles of one group are at most 3 m apart.
+pub fn AxleSketch.spacing_mm(self, is_in_group: Bool) -> Int {
+  extra_mm = 17 * Int(@spacing)
+  900 + if is_in_group { extra_mm % 2101 } else { extra_mm }
+}
+
 pub fn TruckSketch.truck(self) -> Truck {
   axles = @axles[..2 + Int(@axle_count) % 5]
-  spacings_mm = axles[1..].map(axle => 900 + 17 * Int(axle.spacing))
+  front_axles = 1 + Int(@front_axles) % (axles.size - 1)
+  spacings_mm =
+    List.filled_by(axles.size - 1, at => axles[at + 1].spacing_mm(at + 1 != front_axles))
   bed_mm = spacings_mm.sum() + 3000
   truck = Truck {
     name: "sketch",
     width_m: 2.5,
     axle_spacings_m: spacings_mm.map(mm => Metres.units(mm)),
-    front_axles: 1 + Int(@front_axles) % (axles.size - 1),
+    front_axles,
     empty_axle_kg: axles.map(axle => 1000 + 11 * Int(axle.weight)),
     cargo: @cargo.map(item => Cargo {
       name: "sacks",

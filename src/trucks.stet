@@ -19,6 +19,9 @@ pub type Pieces = Int where 0 <= it <= max_kg
 // Room for up to `kg` more cargo, which is only used when a convoy is reloaded.
 pub data Place { at_m: Position, kg: Kilograms }
 
+// A plan can't say what is articulated, so a wider gap within a group is taken for a trailer's.
+const max_group_spacing_m: Length = 3
+
 // A rigid truck. Its first `front_axles` axles are the front group, and the others the rear group.
 pub data Truck {
   name: Text,
@@ -35,7 +38,11 @@ pub data Truck {
     1 <= front_axles < empty_axle_kg.size, "must have at least one front and one rear axle",
     axle_spacings_m.sum(spacing => spacing.units) <= max_mm, "must be at most 1000 m long",
     empty_axle_kg.sum() + cargo.sum(item => item.count * item.each_kg) <= max_kg,
-    "must weigh at most 1,000,000,000 kg"
+    "must weigh at most 1,000,000,000 kg",
+    every at, spacing in axle_spacings_m {
+      at + 1 == front_axles or spacing <= max_group_spacing_m
+    },
+    "must not have neighbouring axles of one group over 3 m apart, as a trailer or semi-trailer can't be judged"
 
 // All that the axles feel of some cargo: its weight, and its moment about the first axle.
 pub data Payload { kg: Int = 0, kg_mm: Int = 0 }
