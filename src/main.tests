@@ -8,7 +8,7 @@ import ./report_model { expected_at, expected_report, without_commas }
 import ./samples { RouteSketch, TruckSketch, drawn_convoy, drawn_route, lorry }
 import ./sheet_model { expected_sheet }
 import ./trucks { Cargo, Pieces }
-import ./units { Kilograms, Position }
+import ./units { Kilograms, Length, Position }
 
 const demo: [u8] = embed "../demo/plan.json"
 const demo_sheet: [u8] = embed "../demo/sheet.txt"
@@ -271,6 +271,7 @@ fn carrying(name: Str, item: Str, count: Pieces, each_kg: Kilograms, at_m: Posit
 
 fn light() -> Truck { carrying("Light", "tents", 10, 60, 2) }
 fn maize() -> Truck { carrying("Maize", "maize", 120, 50, 3) }
+fn rice_lorry() -> Truck { carrying("Lorry", "rice", 200, 50, 3) }
 
 fn expect_report(name: Str, plan: Plan, exit_code: u8, stdout: Str) {
   with_tool(() => {
@@ -474,4 +475,35 @@ test "a millimetre more in either group refuses the whole plan" with scenarios {
   with_tool(() => {
     expect run_command("--reload alone", input: input) == trailer_refusal(1)
   })
+}
+
+fn sturdy(name: Str, span_m: Length) -> Bridge {
+  normal = Limits { bending_knm: 400, axle_kg: 12_000, width_m: 3 }
+  Bridge { name, span_m, rating: Rating { normal } }
+}
+
+test "--bridge shows spans whose names have tabs, line breaks or direction marks" with scenarios {
+  route: Route = [
+    sturdy("Long Bridge", 6),
+    sturdy("Long\tBridge\r\n", 8),
+    sturdy("\u{202a}Long Bridge\u{202c}\u{200f}", 10),
+    Bridge { name: "Long Bridge\t", span_m: 20 },
+  ]
+
+  expect_report("Long Bridge", Plan { trucks: [rice_lorry()], route }, exit_code: 1, """
+    Lorry at Long Bridge: DO NOT CROSS
+      axles 5,500 + 9,500 = 15,000 kg, 2.5 m wide
+      Long Bridge: cross normally
+        worst bending 139.745 kN·m, with axle 2 at 3 m of 6 m
+      Long\u{fffd}Bridge\u{fffd}\u{fffd}: cross normally
+        worst bending 196.215 kN·m, with axle 2 at 3.267 m of 8 m
+      \u{fffd}Long Bridge\u{fffd}\u{fffd}: cross normally
+        worst bending 267.787 kN·m, with axle 2 at 4.267 m of 10 m
+      Long Bridge\u{fffd}: do not cross
+        worst bending 631.581 kN·m, with axle 2 at 9.267 m of 20 m
+        the bridge has no rating
+      No unloading lets it cross Long Bridge at least alone.
+      No unloading lets it cross Long Bridge normally.
+
+    """)
 }
