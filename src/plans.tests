@@ -1,3 +1,4 @@
+import unicode
 import ./bridges { Bridge }
 import ./samples { crate, lorry, unrated }
 import ./trucks { Place }
@@ -198,4 +199,47 @@ test "a name finds a bridge exactly when two trucks with those names would clash
 
   asked = typed_name(words, is_padded: true)
   expect (find_checkpoint(route_of([planned]), asked) is none) == is_accepted(planned, asked)
+}
+
+// Whether the names are taken for one, which has to be the same for trucks, bridges and NAME.
+fn is_one_name(first: Str, second: Str) -> Bool {
+  is_one = not is_accepted(first, second)
+  route = route_of([first, second])
+  for name in [first, second] {
+    expect find_checkpoint(route, name)?.spans.size == if is_one { 2 } else { 1 }
+  }
+
+  is_one
+}
+
+fn chars_where(is_wanted: fn(Char) -> Bool) -> List<Char> {
+  var chars = List<Char>()
+  for code in 0..0x110000 {
+    if Char.of(u32(code)) is some(c) and is_wanted(c) { chars.push(c) }
+  }
+
+  chars
+}
+
+test "all of Unicode's white space counts as a space" {
+  for c in chars_where(c => c.is_space()) {
+    expect is_one_name("KM 12", "KM{c}12") and is_one_name("KM 12", "{c}KM {c}{c}12{c}")
+    expect not is_one_name("KM12", "KM{c}12")
+  }
+}
+
+test "all of Unicode's invisible characters are ignored, including its direction marks" {
+  for c in chars_where(c => unicode.is_default_ignorable(c)) {
+    expect is_one_name("B\u{e9}ni 1", "{c}Be{c}\u{301}ni {c} 1{c}")
+    expect not is_one_name("KM 12", "KM{c}12")
+  }
+}
+
+test "names that the report prints alike are one name, whatever it has replaced" {
+  replaced = chars_where(c => c.is_unsafe_to_print())
+  for c in replaced {
+    for other in ['\t', '\u{200f}', '\u{1b}', '\u{fffd}'] {
+      expect is_one_name("KM{c}12", "km{other}12")
+    }
+  }
 }
