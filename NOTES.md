@@ -5,6 +5,10 @@
    refuse the lighter truck, or give it a worse verdict than it has now? Today it doesn't, by rule 5.
    It offers the least unloading that suits the other bridges too, which may be more than that bridge
    needs, or says that there is none. So a route with an unrated bridge gets no unloading at any bridge.
+2. Should names that only print alike stay the same name? `KM 12` with a tab for its space is the same
+   as `KM12` with a direction mark there, since both print as `KM�12` and names that matched before have
+   to match still. The first is also `KM 12` and the second `KM12`, which have to differ. So today each
+   pair of names is compared by itself, and two names aren't the same just because both match a third.
 
 ## Rules that must always hold
 1. A truck's axle loads add up exactly to its total weight in kilograms.
@@ -60,8 +64,8 @@
   For crossing normally those are its normal limits, and for at least alone whichever sets it has.
 - A plan is refused whole if it has an unknown field, no truck, no bridge, or two trucks with the
   same name. A bridge may be listed twice, as on a round trip.
-- Names are the same if they differ only in case, spacing, invisible characters or how a character
-  was typed. Letters of different alphabets differ, even a Latin A and a Cyrillic one.
+- Letters of different alphabets make different names, even a Latin A and a Cyrillic one.
+- White space in a name is what Unicode calls so. Any other control character counts as U+FFFD.
 - A truck whose cargo would leave an axle with less than 1 kg is taken as a mistake in the plan. The
   command then gives no verdicts at all, and no loading sheet.
 - A spare place has the same bounds as cargo, in kilograms and position. A plan that breaks them is

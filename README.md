@@ -69,8 +69,8 @@ but for pallets it may remove a few hundred kilograms more.
       Mill Creek: do not cross
 
 The other bridges' lines are left out, and there is advice for each verdict that is better than the
-heading's, as in `To cross Mill Creek normally, remove 2,100 kg:`. Case and spacing don't matter in
-NAME. If several entries of the route have it, all are shown, and the heading has their worst verdict.
+heading's, as in `To cross Mill Creek normally, remove 2,100 kg:`. If several entries of the route
+have [the same name](#names) as NAME, all are shown, and the heading has their worst verdict.
 
 **An unloading is still checked on every bridge of the route,** since taking off overhanging cargo
 makes the far axles heavier. It has to **suit** the bridges that aren't shown: each lets the lighter
@@ -142,13 +142,26 @@ A plan is JSON, with a list of `trucks` and a `route` of bridges.
 
 | A bridge's field | Meaning |
 |-|-|
-| `name`, `span_m` | One span, between its supports. List each span of a longer bridge by itself. |
+| `name`, `span_m` | One span, between its supports. List each span of a longer bridge by itself, all under one name. |
 | `rating` | Leave it out if there's none. Then no truck may cross. |
 | `rating.normal` | `bending_knm`, `axle_kg` and `width_m` for one truck among other traffic. |
 | `rating.alone` | The same for a truck that has the span to itself. Leave either out to forbid that kind of crossing. |
 
 Weights are whole kilograms, and metres and kN·m have up to three decimals. To keep the arithmetic
 exact, lengths go up to 1,000 m, and a truck's weight up to 1,000,000,000 kg.
+
+### Names
+
+Trucks' names, bridges' names and `--bridge`'s NAME are all compared in one way:
+- Case doesn't matter, and nor does how an accent or a wide character was typed.
+- Tabs, line breaks and all other white space count as spaces. Several count as one, and those at
+  either end as none.
+- Invisible characters are ignored, including direction marks.
+- The report prints a tab, a line break, a direction mark or a control character as `�`. Names that
+  are alike once they're printed so are the same too.
+
+**Give all of a bridge's spans one name.** Other accents, punctuation and a missing space make a
+different name, as with `Γέφυρα` and `ΓΕΦΥΡΑ`, or `KM 12` and `KM12`.
 
 ## The library
 
@@ -227,8 +240,8 @@ span. They don't show that a call returns, or that the search finishes within it
 the numbers that the library returns, and not the text that the command reads or prints.
 
 **Finding a bridge's spans by name is only tested.** A span that is missed counts for neither the
-heading nor the exit code of `--bridge`, even if it would refuse the truck. [REVIEWS.md](REVIEWS.md)
-has spellings that are missed today, so give all of a bridge's spans exactly the same name.
+heading nor the exit code of `--bridge`, even if it would refuse the truck. The tests try
+every white space and invisible character in Unicode.
 
 **Checked on every call,** with a proof that the check can't be skipped: an unloading only removes
 cargo that is on the truck, and the lighter truck, judged afresh on every bridge of the route, gets

@@ -2,10 +2,9 @@
 pub module
 
 import json { Json }
-import printf { replace_control_chars }
-import unicode
 import ./bridges { Bridge }
 import ./checkpoints { Checkpoint }
+import ./names { are_distinct, keys_of }
 import ./routes { Route }
 import ./trucks { Truck }
 
@@ -14,7 +13,7 @@ pub data Plan { trucks: Convoy, route: Route }
 // A driver mustn't be able to take another truck's verdict for their own.
 pub type Convoy = List<Truck>
   where it.size > 0, "must have at least one truck",
-    has_distinct_names(it), "must all have different names"
+    are_distinct(it.map(truck => truck.name)), "must all have different names"
 
 Plan is Json
 
@@ -30,19 +29,8 @@ pub fn find_checkpoint(route: Route, name: Str) -> Checkpoint? {
     }
   }
 
-  wanted = as_read(name)
-  spans = route.filter(bridge => as_read(bridge.name) == wanted)
+  wanted = keys_of(name)
+  spans = route.filter(bridge => keys_of(bridge.name).matches(wanted))
   if spans.is_empty() { return none }
-  Checkpoint { spans, others: route.filter(bridge => as_read(bridge.name) != wanted) }
-}
-
-fn has_distinct_names(trucks: [Truck]) -> Bool {
-  Set.of(trucks.map(truck => as_read(truck.name))).size == trucks.size
-}
-
-// What a driver reads of a name in the report. That leaves out its case, its spacing, anything
-// invisible, and how an accent or a wide character was typed.
-fn as_read(name: Str) -> Text {
-  visible = unicode.split_where(replace_control_chars(name), c => unicode.is_default_ignorable(c))
-  unicode.name_key(unicode.words(unicode.nfkc(visible.join(""))).join(" "))
+  Checkpoint { spans, others: route.filter(bridge => not keys_of(bridge.name).matches(wanted)) }
 }

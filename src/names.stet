@@ -1,0 +1,30 @@
+// Says when two names, of trucks or of bridges, are the same to whoever reads them.
+import printf { replace_control_chars }
+import unicode
+
+// Two names are the same if they read alike either as they were typed or as a report prints them.
+// One key can't do for both: a tab reads as a space and a direction mark as nothing, yet both are
+// printed as U+FFFD.
+pub data NameKeys { typed: Text, printed: Text }
+
+pub fn keys_of(name: Str) -> NameKeys {
+  NameKeys { typed: as_read(name), printed: as_read(replace_control_chars(name)) }
+}
+
+pub fn NameKeys.matches(self, other: NameKeys) -> Bool {
+  @typed == other.typed or @printed == other.printed
+}
+
+pub fn are_distinct(names: [Text]) -> Bool {
+  all_keys = names.map(name => keys_of(name))
+  Set.of(all_keys.map(keys => keys.typed)).size == names.size
+    and Set.of(all_keys.map(keys => keys.printed)).size == names.size
+}
+
+// Leaves out a name's case, its spacing, anything invisible, and how an accent or a wide character
+// was typed.
+fn as_read(name: Str) -> Text {
+  visible = unicode.split_where(name, c => unicode.is_default_ignorable(c)).join("")
+  spaced = unicode.words(unicode.nfkc(visible)).join(" ")
+  unicode.name_key(replace_control_chars(spaced))
+}
