@@ -507,3 +507,29 @@ test "--bridge shows spans whose names have tabs, line breaks or direction marks
 
     """)
 }
+
+test "--bridge shows a span whose name is in Turkish capitals" with scenarios {
+  route: Route = [sturdy("Aşağı Köprü", 6), Bridge { name: "AŞAĞI KÖPRÜ", span_m: 20 }]
+  expect_report("Aşağı Köprü", Plan { trucks: [rice_lorry()], route }, exit_code: 1, """
+    Lorry at Aşağı Köprü: DO NOT CROSS
+      axles 5,500 + 9,500 = 15,000 kg, 2.5 m wide
+      Aşağı Köprü: cross normally
+        worst bending 139.745 kN·m, with axle 2 at 3 m of 6 m
+      AŞAĞI KÖPRÜ: do not cross
+        worst bending 631.581 kN·m, with axle 2 at 9.267 m of 20 m
+        the bridge has no rating
+      No unloading lets it cross Aşağı Köprü at least alone.
+      No unloading lets it cross Aşağı Köprü normally.
+
+    """)
+}
+
+test "two trucks whose names differ in Turkish case, a tab and a mark are refused" with scenarios {
+  input = json.encode(Plan { trucks: [rice_lorry(), light()], route: [sturdy("Long Bridge", 6)] })
+    .replace("Lorry", "İzmir 1")
+    .replace("Light", `İZMİR\t1\u200e`)
+  with_tool(() => {
+    stderr = "convoy: \"trucks\": must all have different names\n"
+    expect run_command("", input: input) == CommandResult { exit_code: 2, stderr }
+  })
+}
