@@ -243,3 +243,36 @@ test "names that the report prints alike are one name, whatever it has replaced"
     }
   }
 }
+
+test "no letter's case matters, by Unicode's rules or by Turkish ones" {
+  for c in chars_where(c => unicode.is_upper(c) or unicode.is_lower(c)) {
+    name = "a{c}b"
+    expect is_one_name(name, unicode.upper(name)) and is_one_name(name, unicode.lower(name))
+    expect is_one_name(name, unicode.upper(name.replace("i", "İ")))
+    expect is_one_name(name, unicode.lower(name.replace("I", "ı")))
+  }
+}
+
+test "every way to type an I is one letter, and any accent on it but the dot still counts" {
+  letters: List<Text> = ["I", "i", "İ", "ı", "I\u{307}", "i\u{200e}\u{307}", "\u{ff29}"]
+  accents: List<Text> = ["", "\u{301}", "\u{308}", "\u{323}"]
+  (first_accent, second_accent) = (accents[each(0..accents.size)], accents[each(0..accents.size)])
+  for first in letters {
+    for second in letters {
+      expect is_one_name("K{first}{first_accent}z", "K{second}{second_accent}z")
+        == (first_accent == second_accent)
+    }
+  }
+}
+
+test "other accents, punctuation and a missing space make a different name" {
+  (first, second) = each(
+    ("Γέφυρα", "ΓΕΦΥΡΑ"),
+    ("Köprü", "Kopru"),
+    ("Iża", "Iza"),
+    ("St Mary's", "St Mary’s"),
+    ("KM 12", "KM12"),
+  )
+
+  expect not is_one_name(first, second)
+}
