@@ -153,7 +153,8 @@ exact, lengths go up to 1,000 m, and a truck's weight up to 1,000,000,000 kg.
 ### Names
 
 Trucks' names, bridges' names and `--bridge`'s NAME are all compared in one way:
-- Case doesn't matter, and nor does how an accent or a wide character was typed.
+- Case doesn't matter, and nor does how an accent or a wide character was typed. I, i, İ and ı count as
+  one letter.
 - Tabs, line breaks and all other white space count as spaces. Several count as one, and those at
   either end as none.
 - Invisible characters are ignored, including direction marks.
@@ -241,7 +242,7 @@ the numbers that the library returns, and not the text that the command reads or
 
 **Finding a bridge's spans by name is only tested.** A span that is missed counts for neither the
 heading nor the exit code of `--bridge`, even if it would refuse the truck. The tests try
-every white space and invisible character in Unicode.
+every white space and invisible character in Unicode, and every letter in both cases.
 
 **Checked on every call,** with a proof that the check can't be skipped: an unloading only removes
 cargo that is on the truck, and the lighter truck, judged afresh on every bridge of the route, gets

@@ -26,5 +26,13 @@ pub fn are_distinct(names: [Text]) -> Bool {
 fn as_read(name: Str) -> Text {
   visible = unicode.split_where(name, c => unicode.is_default_ignorable(c)).join("")
   spaced = unicode.words(unicode.nfkc(visible)).join(" ")
-  unicode.name_key(replace_control_chars(spaced))
+  with_plain_i(unicode.name_key(replace_control_chars(spaced)))
+}
+
+// Turkish pairs I with ı and İ with i, and other languages I with i, so all four are one letter.
+// In lower case, İ is an i with a separate dot, which may come after another accent.
+fn with_plain_i(lower: Str) -> Text {
+  unicode.graphemes(unicode.nfd(lower.replace("ı", "i")))
+    .map(letter => if letter.starts_with("i") { letter.replace("\u{307}", "") } else { "{letter}" })
+    .join("")
 }
