@@ -335,6 +335,7 @@ test "--bridge exits with 0 though another bridge refuses a truck" with scenario
       axles 5,000 + 8,000 = 13,000 kg, 2.5 m wide
       Highway: cross normally
         worst bending 228.194 kN·m, with axle 2 at 4.231 m of 10 m
+      elsewhere on the route, do not cross: Culvert
 
     """)
 }
@@ -532,4 +533,38 @@ test "two trucks whose names differ in Turkish case, a tab and a mark are refuse
     stderr = "convoy: \"trucks\": must all have different names\n"
     expect run_command("", input: input) == CommandResult { exit_code: 2, stderr }
   })
+}
+
+test "--bridge names each other bridge that is worse for a truck than its heading" with scenarios {
+  alone = Limits { bending_knm: 400, axle_kg: 12_000, width_m: 3 }
+  normal = Limits { ..alone, axle_kg: 9000 }
+  ford = Bridge { name: "Ford", span_m: 6, rating: Rating { normal, alone } }
+  route: Route = [
+    ford,
+    sturdy("Long Bridge", 6),
+    Bridge { name: "Long Bridge (span 2)", span_m: 20 },
+    Bridge { ..ford, name: "Gorge" },
+    Bridge { name: "GORGE", span_m: 8, rating: Rating { normal } },
+    Bridge { ..ford, name: "LongBridge" },
+    Bridge {
+      ..highway,
+      rating: Rating { normal: Limits { bending_knm: 600, axle_kg: 13_000, width_m: 3 } },
+    },
+  ]
+
+  expect_report("Long Bridge", Plan { trucks: [rice_lorry(), light()], route }, exit_code: 0, """
+    Lorry at Long Bridge: CROSS NORMALLY
+      axles 5,500 + 9,500 = 15,000 kg, 2.5 m wide
+      Long Bridge: cross normally
+        worst bending 139.745 kN·m, with axle 2 at 3 m of 6 m
+      elsewhere on the route, do not cross: Long Bridge (span 2); Gorge
+      elsewhere on the route, cross alone: Ford; LongBridge
+
+    Light at Long Bridge: CROSS NORMALLY
+      axles 3,300 + 2,300 = 5,600 kg, 2.5 m wide
+      Long Bridge: cross normally
+        worst bending 48.543 kN·m, with axle 1 at 3 m of 6 m
+      elsewhere on the route, do not cross: Long Bridge (span 2)
+
+    """)
 }
