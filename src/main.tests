@@ -2,10 +2,10 @@
 import json
 import random
 import server/scenarios { CommandResult, run_command, start_command }
-import ./bridges { Bridge, Limits, Rating }
+import ./bridges { Bridge, Limits, Rating, Verdict }
 import ./checkpoints { Checkpoint }
 import ./report_model { expected_at, expected_report, without_commas }
-import ./samples { RouteSketch, TruckSketch, drawn_convoy, drawn_route, lorry }
+import ./samples { RouteSketch, TruckSketch, deck, drawn_convoy, drawn_route, lorry }
 import ./sheet_model { expected_sheet }
 import ./trucks { Cargo, Pieces }
 import ./units { Kilograms, Length, Position }
@@ -188,6 +188,50 @@ test "with --bridge, the report and the exit code are that bridge's part of the 
     expect run.exit_code == if run.stdout.contains("DO NOT CROSS") { 1 } else { 0 }
     expect run.stderr == ""
   })
+}
+
+// Each row has the ways to type one bridge's name.
+const bridge_names: List<List<Text>> = [
+  ["KM 12", "km\t12", " KM  12\u{200f}"],
+  ["KM12", "km12\r\n", "KM\u{200b}12"],
+  ["KM 12 (span 2)", "KM 12 (SPAN 2)", "KM\u{a0}12 (span 2)"],
+  ["Aşağı", "AŞAĞI", "aşaği"],
+]
+
+test "the lines on other bridges have the name and the verdict of each one's own heading" (
+  seed: u64,
+) with scenarios {
+  var rng = random.new(seed), route = List<Bridge>(), rows = List<Int>()
+  for _ in 0..1 + rng.below(9) {
+    row = rng.below(bridge_names.size)
+    bridge = [deck(9500, 9500), deck(9000, 9500), deck(9000, 9000)][rng.below(5) % 3]
+    route.push(Bridge { ..bridge, name: bridge_names[row][rng.below(3)] })
+    rows.push_unique(row)
+  }
+
+  input = json.encode(Plan { trucks: [rice_lorry()], route })
+  with_tool(() => {
+    sections =
+      rows.map(row => run_command("--bridge '{bridge_names[row][0]}'", input: input).stdout)
+    headings = sections.map(section => heading_of(section))
+    for at, section in sections {
+      var expected = List<Text>()
+      for verdict in Verdict.all[Int(headings[at].1) + 1..].reversed() {
+        names = headings.filter(heading => heading.1 == verdict).map(heading => heading.0)
+        if names.is_empty() { continue }
+        expected.push("  elsewhere on the route, {verdict.words}: {names.join("; ")}")
+      }
+
+      expect section.lines().filter(text => text.contains("elsewhere")).join("\n")
+        == expected.join("\n")
+    }
+  })
+}
+
+fn heading_of(section: Str) -> (Text, Verdict) {
+  (name, words) = section.lines()[0].trim_prefix("Lorry at ").cut_text(": ")
+  verdict = Verdict.all.first_where(each => words == each.words.upper_ascii())
+  (name, verdict else panic("a heading has a verdict"))
 }
 
 test "the sheet and the exit code are those of placing one piece at a time" (seed: u64)

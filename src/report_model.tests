@@ -31,13 +31,16 @@ pub fn expected_at(truck: Truck, route: Route, shown: [Int], answer: LocalCleara
   trip = (assess(truck, route, search_steps: 0) catch _ { panic("the truck tips") }).trip
   spans: Route = shown.map(at => route[at])
   name = spans[0].name
-  verdicts = shown.map(at => trip.crossings[at].verdict)
-  worst = Verdict.all.last_where(verdict => verdicts.has(verdict)) else panic("it has a span")
+  worst = worst_of(shown.map(at => trip.crossings[at].verdict))
   var text = "{truck.name} at {name}: {words(worst).upper_ascii()}\n"
   text += "  {weighing(truck, trip.axles)}, {thousandths(truck.width_m.units)} m wide\n"
   text += steering_line(truck, trip.axles)
   for at in shown {
     text += crossing_lines(truck, trip.axles, route[at], trip.crossings[at])
+  }
+
+  for verdict in Verdict.all[Int(worst) + 1..].reversed() {
+    text += elsewhere_line(route, trip.crossings, verdict)
   }
 
   for goal in Verdict.all[..Int(worst)].reversed() {
@@ -52,6 +55,22 @@ pub fn expected_at(truck: Truck, route: Route, shown: [Int], answer: LocalCleara
   }
 
   text
+}
+
+fn worst_of(verdicts: [Verdict]) -> Verdict {
+  Verdict.all.last_where(verdict => verdicts.has(verdict)) else panic("a bridge has a span")
+}
+
+// This takes the spans of a bridge that isn't shown to have exactly the same name.
+fn elsewhere_line(route: Route, crossings: [Crossing], verdict: Verdict) -> Text {
+  var verdicts = Map<Text, List<Verdict>>()
+  for at, bridge in route {
+    verdicts.get_or_insert(bridge.name, []).push(crossings[at].verdict)
+  }
+
+  names = verdicts.keys().filter(name => worst_of(verdicts[name]) == verdict)
+  if names.is_empty() { return "" }
+  "  elsewhere on the route, {words(verdict)}: {names.join("; ")}\n"
 }
 
 pub fn steering_line(truck: Truck, axles: Axles) -> Text {
