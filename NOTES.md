@@ -37,6 +37,8 @@
 16. A bridge's verdict and figures are the same with `--bridge` as without it.
 17. Without `--bridge`, the report and the sheet cover every bridge on the route.
 18. No truck gets a verdict if neighbouring axles of one group are over 3 m apart.
+19. With `--bridge`, every bridge on the route that is worse for a truck than its heading is named in
+    its section, however the names were typed. That changes no heading, advice or exit code.
 
 ## Other rules
 - The engineer gives two sets of limits, both for one truck: `normal`, which has to leave room for

@@ -72,6 +72,15 @@ The other bridges' lines are left out, and there is advice for each verdict that
 heading's, as in `To cross Mill Creek normally, remove 2,100 kg:`. If several entries of the route
 have [the same name](#names) as NAME, all are shown, and the heading has their worst verdict.
 
+**Every other bridge that is worse for the truck** as it was entered is named before the advice, in case
+it's a span of this one under another name:
+
+      elsewhere on the route, do not cross: Long Bridge (span 2); Gorge
+      elsewhere on the route, cross alone: Ford; LongBridge
+
+Each is there once, with the name and verdict of its own `--bridge` heading, in the order in which the
+route first lists them. These lines change no heading, advice or exit code.
+
 **An unloading is still checked on every bridge of the route,** since taking off overhanging cargo
 makes the far axles heavier. It has to **suit** the bridges that aren't shown: each lets the lighter
 truck cross, and normally if it did before. So the advice may remove more than this bridge alone needs.
@@ -180,7 +189,8 @@ for one, and code that builds one panics.
 
 For one bridge, `plans.find_checkpoint(route, name)` parts the route into that bridge's `spans` and the
 `others`. `assess_at(truck, checkpoint)` in src/checkpoints.stet returns a `clearance` for the spans,
-and the goals that are `blocked` by the others. `report.describe_at` words it.
+the goals that are `blocked` by the others, and the name and verdict of each worse bridge `elsewhere`.
+`report.describe_at` words it.
 
 `reload(convoy, route, goal)` in src/reloading.stet returns the loading sheet as data. It has a section
 for each truck, whose `advice` says what comes off, and whose `load` has what is put on, the loaded

@@ -3,7 +3,8 @@ pub module
 
 import ./bridges { Bridge, Rating, Verdict }
 import ./clearance { Advice, Clearance, WouldTip, advise, assess, default_search_steps }
-import ./routes { Route, axles_decide, may_carry, route_allows }
+import ./names { group_same }
+import ./routes { Route, axles_decide, may_carry, route_allows, route_verdict }
 import ./trucks { Axles, Truck }
 import ./units { Length }
 import ./unloading { Unloading, check_unloading, is_enough }
@@ -20,7 +21,12 @@ pub data LocalClearance {
   clearance: Clearance,  // its verdicts, goals and trips are those of the spans
   // The goals that have no unloading only because of the other bridges.
   blocked: List<Verdict>,
+  // The other bridges that give the truck a worse verdict, in the route's order.
+  elsewhere: List<Heading>,
 }
+
+// A bridge's name as its first span spells it, and a truck's worst verdict on its spans.
+pub data Heading { name: Text, verdict: Verdict }
 
 pub fn Checkpoint.name(self) -> Str { @spans[0].name }
 
@@ -97,7 +103,20 @@ pub fn assess_at(
     }
   }
 
-  LocalClearance { clearance: Clearance { ..here, advice: checked }, blocked }
+  elsewhere = checkpoint.worse_than(here.trip.verdict, before, truck.width_m)
+  LocalClearance { clearance: Clearance { ..here, advice: checked }, blocked, elsewhere }
+}
+
+fn Checkpoint.worse_than(self, shown: Verdict, axles: Axles, width_m: Length) -> List<Heading> {
+  // Comparing names takes far longer than judging spans, so it's only done if there's one to name.
+  if @others.all(span => span.judge(axles, width_m).verdict.meets(shown)) { return [] }
+
+  headings = group_same(@others.map(span => span.name)).map(group => Heading {
+    name: group.name,
+    verdict: route_verdict(group.positions.map(at => @others[at]), axles, width_m),
+  })
+
+  headings.filter(heading => not heading.verdict.meets(shown))
 }
 
 // Keeps the spans' advice if it suits the other bridges, and otherwise searches again with them.

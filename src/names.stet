@@ -15,10 +15,27 @@ pub fn NameKeys.matches(self, other: NameKeys) -> Bool {
   @typed == other.typed or @printed == other.printed
 }
 
-pub fn are_distinct(names: [Text]) -> Bool {
-  all_keys = names.map(name => keys_of(name))
-  Set.of(all_keys.map(keys => keys.typed)).size == names.size
-    and Set.of(all_keys.map(keys => keys.printed)).size == names.size
+pub fn are_distinct(names: [Text]) -> Bool { group_same(names).size == names.size }
+
+// A name as it's first spelled, and the positions of it and the later names that are the same.
+pub data Group { name: Text, positions: List<Size> }
+
+// The groups are in the order in which their names first come.
+pub fn group_same(names: [Text]) -> List<Group> {
+  var groups = List<Group>(), by_typed = Map<Text, Size>(), by_printed = Map<Text, Size>()
+  for at, name in names {
+    keys = keys_of(name)
+    (typed, printed) = (by_typed.get(keys.typed), by_printed.get(keys.printed))
+    if typed is some(group) { groups[group].positions.push(at) }
+    if printed is some(group) and printed != typed { groups[group].positions.push(at) }
+    if typed is none and printed is none {
+      by_typed[keys.typed] = groups.size
+      by_printed[keys.printed] = groups.size
+      groups.push(Group { name, positions: [at] })
+    }
+  }
+
+  groups
 }
 
 // Leaves out a name's case, its spacing, anything invisible, and how an accent or a wide character

@@ -2,7 +2,7 @@
 pub module
 
 import printf { replace_control_chars }
-import ./bridges { Bridge, Crossing, Limit, Limits, Strain }
+import ./bridges { Bridge, Crossing, Limit, Limits, Strain, Verdict }
 import ./checkpoints { Checkpoint, LocalClearance }
 import ./clearance { Advice, Clearance }
 import ./reloading { Section, Sheet }
@@ -31,6 +31,12 @@ pub fn describe(truck: Truck, route: Route, clearance: Clearance) -> Text {
 pub fn describe_at(truck: Truck, checkpoint: Checkpoint, answer: LocalClearance) -> Text {
   (name, spans) = (checkpoint.name(), checkpoint.spans)
   var text = describe_trip("{truck.name} at {name}", truck, spans, answer.clearance)
+  for verdict in Verdict.all.reversed() {
+    names = answer.elsewhere.filter(other => other.verdict == verdict).map(other => other.name)
+    if names.is_empty() { continue }
+    text += line(1, "elsewhere on the route, {verdict.words}: {names.join("; ")}")
+  }
+
   for advice in answer.clearance.advice {
     if answer.blocked.has(advice.goal) {
       text += line(1, "{refusal_words(name, advice)} and suits the other bridges.")

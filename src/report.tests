@@ -340,6 +340,16 @@ test "nor is a search that was cut short taken to have ruled one out" {
   )
 }
 
+test "another bridge is named before the advice, and its name can't forge a line" {
+  other = Bridge { ..unrated(), name: "a\nb" }
+  expect report_at(lorry([]), deck(2000, 9000), other).ends_with("""
+        over the normal limits: axle 3,000 > 2,000 kg
+      elsewhere on the route, do not cross: a\u{fffd}b
+      No unloading lets it cross deck normally.
+
+    """)
+}
+
 test "a bridge's name can't forge a line" {
   bridge = Bridge { ..unrated(), name: "a: CROSS NORMALLY\nb" }
   lines = report_at(lorry([]), bridge, unrated()).lines()

@@ -61,6 +61,22 @@ check_bridge(convoy, [bridge(i) for i in range(500)], "bridge 0", spans=1)
 check_bridge(convoy[:4], [bridge(i % 40) for i in range(20_000)], "bridge 0", spans=500)
 
 
+def check_elsewhere(trucks, names):
+    """Each truck may cross the first bridge, and every other is named once, as it has no rating."""
+    unrated = [{"name": name, "span_m": 5} for name in names + [name.upper() for name in names]]
+    plan = json.dumps({"trucks": trucks, "route": [bridge(0)] + unrated})
+    command = [os.environ["PROGRAM"], "--bridge", "bridge 0"]
+    run = subprocess.run(command, input=plan, encoding="utf-8", capture_output=True)
+    assert (run.returncode, run.stderr) == (0, ""), (run.returncode, run.stderr)
+
+    lines = re.findall(r"^  elsewhere on the route, (.*)", run.stdout, re.MULTILINE)
+    assert lines == ["do not cross: " + "; ".join(names)] * len(trucks)
+
+
+unladen = [truck(f"truck {i}", axles=2, items=0) for i in range(4)]
+check_elsewhere(unladen, [f"Aşağı Köprü {i}" for i in range(50_000)])
+
+
 def check_reload(trucks, route, left_kg):
     """All the cargo is on a truck that stays behind, so what isn't left has to be put on others."""
     plan = json.dumps({"trucks": trucks, "route": route})
