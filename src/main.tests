@@ -452,6 +452,23 @@ test "--bridge keeps the lines on width and steering" with scenarios {
     """)
 }
 
+test "an option that is given twice is refused by name, even with the same value" with scenarios {
+  (option, args) = each(
+    ("--bridge", "--bridge Weak --bridge Strong"),
+    ("--bridge", "--bridge=Strong --search-steps 5 --bridge Strong"),
+    ("--reload", "--reload normally --reload alone"),
+    ("--reload", "--reload alone --reload alone"),
+    ("--search-steps", "--search-steps 5 --search-steps 5"),
+  )
+
+  weak = Rating { normal: Limits { bending_knm: 50, axle_kg: 4000, width_m: 3 } }
+  route: Route = [Bridge { name: "Weak", span_m: 6, rating: weak }, sturdy("Strong", 6)]
+  with_tool(() => {
+    expect run_command(args, input: json.encode(Plan { trucks: [rice_lorry()], route }))
+      == CommandResult { exit_code: 2, stderr: "convoy: {option} was given twice (see --help)\n" }
+  })
+}
+
 test "--bridge refuses an unknown name, --reload, and a truck that would tip" with scenarios {
   input = json.encode(Plan { trucks: [light()], route: [culvert, highway] })
   with_tool(() => {
