@@ -80,4 +80,5 @@
   same position. Counts of pieces have no commas, as in the report.
 - A sheet only mentions a search that ran out of steps if something comes off that truck.
 - With `--bridge`, the line on width only counts that bridge's limits.
-- `--bridge` with `--reload` is refused before the plan is read.
+- `--bridge` with `--reload` is refused before the plan is read, and so is an option that is given twice.
+  `--help` prints the help however often it's given.

@@ -49,7 +49,8 @@ wider than all of some bridge's limits for a goal, a line after "No unloading" s
 entering the truck again without that cargo.
 
 With no file, the command reads standard input. It exits with 0 if every truck may cross (some
-perhaps alone), 1 if any may not, 2 if the plan is refused, and 3 if the output was lost.
+perhaps alone), 1 if any may not, 2 if the plan is refused, and 3 if the output was lost. An option
+that is given twice is refused with 2, even with the same value.
 
 The search for the least cargo to remove stops after 1,000,000 steps, or after `--search-steps N`.
 That's usually enough for 20 pallets or three stacks of sacks, often for four stacks, and seldom for
@@ -287,4 +288,4 @@ A sheet that failed one of those checks would stop the program, and so would ove
   and `urgent` change no report.
 - That the rule on trailers refuses no other truck, on every layout of up to five axles.
 - Reading the plan, telling the trucks' names apart, and the exit codes for a plan that can't be read,
-  for `--bridge` with `--reload`, and for lost output.
+  for a repeated option, for `--bridge` with `--reload`, and for lost output.

@@ -75,7 +75,7 @@ fn main() -> u8 {
   // With --reload, it's told whether the sheet leaves any truck or piece behind.
   claim every reload returned sheet { result == 3 or result == sheet_code(sheet) }
 
-  options = cli.read<Options>("convoy") catch e { return cli.report(e) }
+  options = cli.read<Options>("convoy", reject_repeats: true) catch e { return cli.report(e) }
   if options.bridge is not none and options.reload is not none {
     return cli.report(cli.invalid("convoy", "--bridge can't be used with --reload"))
   }
