@@ -1,11 +1,7 @@
 # Notes
 
 ## Open questions for the owner
-1. Should `--bridge` offer an unloading that gets a truck over that bridge, when another bridge would
-   refuse the lighter truck, or give it a worse verdict than it has now? Today it doesn't, by rule 5.
-   It offers the least unloading that suits the other bridges too, which may be more than that bridge
-   needs, or says that there is none. So a route with an unrated bridge gets no unloading at any bridge.
-2. Should names that only print alike stay the same name? `KM 12` with a tab for its space is the same
+1. Should names that only print alike stay the same name? `KM 12` with a tab for its space is the same
    as `KM12` with a direction mark there, since both print as `KM�12` and names that matched before have
    to match still. The first is also `KM 12` and the second `KM12`, which have to differ. So today each
    pair of names is compared by itself, and two names aren't the same just because both match a third.
