@@ -230,6 +230,9 @@ For the whole route:
 At one bridge:
 - The axle loads, and the verdict and figures of each span that is shown, are the same as for the
   whole route.
+- Every entry of the route is either shown or judged with the others. If one of those is worse for the
+  truck than the heading, `elsewhere` lists a name that counts as the same, with that verdict or a worse
+  one. Whatever it lists is worse than the heading, and some entry of that name has that verdict.
 - Unless the search ran out of steps, the advice is the least unloading that reaches the goal there,
   leaves a truck that can steer, and suits every entry of the route that isn't shown. If it offers
   none, there is none.
@@ -251,9 +254,9 @@ axle a point load, a width that unloading doesn't change, and the textbook's for
 span. They don't show that a call returns, or that the search finishes within its steps. They cover
 the numbers that the library returns, and not the text that the command reads or prints.
 
-**Finding a bridge's spans by name is only tested.** A span that is missed counts for neither the
-heading nor the exit code of `--bridge`, even if it would refuse the truck. The tests try
-every white space and invisible character in Unicode, and every letter in both cases.
+**Which names count as the same is only tested,** with every white space and invisible character in
+Unicode, and every letter in both cases. A span under another name counts for neither the heading nor
+the exit code of `--bridge`, even if it would refuse the truck. It's only named as being elsewhere.
 
 **Checked on every call,** with a proof that the check can't be skipped: an unloading only removes
 cargo that is on the truck, and the lighter truck, judged afresh on every bridge of the route, gets
@@ -281,6 +284,8 @@ A sheet that failed one of those checks would stop the program, and so would ove
   generated plans.
 - That `--bridge` words its spans as above, and that it blames the other bridges exactly when only they
   stand in the way.
+- That the lines on bridges elsewhere are printed, with each bridge once, in order, and as its own
+  heading has it.
 - That the line on steering is right with `--bridge`, and for a truck that stays behind.
 - That reloading places the pieces in the order above and passes its checks, and that the printed sheet
   says what was done, against a model that places one piece at a time on generated plans.

@@ -3,7 +3,7 @@ pub module
 
 import ./bridges { Bridge, Rating, Verdict }
 import ./clearance { Advice, Clearance, WouldTip, advise, assess, default_search_steps }
-import ./names { group_same }
+import ./names { Group, are_same, group_same }
 import ./routes { Route, axles_decide, may_carry, route_allows, route_verdict }
 import ./trucks { Axles, Truck }
 import ./units { Length }
@@ -46,6 +46,13 @@ pub fn assess_at(
       result.clearance.trip.verdict.meets(goal)
         == may_carry(truck, truck.burden(), checkpoint.spans, goal)
     }
+  }
+
+  // No span that's left out is worse than this bridge without being named, and none is named
+  // falsely.
+  claim if succeeds {
+    trip = result.clearance.trip
+    checkpoint.is_warned_by(result.elsewhere, trip.verdict, trip.axles, truck.width_m)
   }
 
   // There is advice for each verdict that's better than this bridge's, and for no other.
@@ -108,15 +115,25 @@ pub fn assess_at(
 }
 
 fn Checkpoint.worse_than(self, shown: Verdict, axles: Axles, width_m: Length) -> List<Heading> {
+  claim @is_warned_by(result, shown, axles, width_m)
+
   // Comparing names takes far longer than judging spans, so it's only done if there's one to name.
   if @others.all(span => span.judge(axles, width_m).verdict.meets(shown)) { return [] }
 
-  headings = group_same(@others.map(span => span.name)).map(group => Heading {
-    name: group.name,
-    verdict: route_verdict(group.positions.map(at => @others[at]), axles, width_m),
-  })
+  group_same(@others.map(span => span.name))
+    .map(group => @heading(group, axles, width_m))
+    .filter(heading => not heading.verdict.meets(shown))
+}
 
-  headings.filter(heading => not heading.verdict.meets(shown))
+fn Checkpoint.heading(self, group: Group, axles: Axles, width_m: Length) -> Heading {
+  claim result.name == group.name
+  claim any at in group.positions { @others[at].judge(axles, width_m).verdict == result.verdict }
+  claim every at in group.positions {
+    @others[at].judge(axles, width_m).verdict.meets(result.verdict)
+  }
+
+  spans: Route = group.positions.map(at => @others[at])
+  Heading { name: group.name, verdict: route_verdict(spans, axles, width_m) }
 }
 
 // Keeps the spans' advice if it suits the other bridges, and otherwise searches again with them.

@@ -15,15 +15,37 @@ pub fn NameKeys.matches(self, other: NameKeys) -> Bool {
   @typed == other.typed or @printed == other.printed
 }
 
+pub spec fn are_same(first: Str, second: Str) -> Bool { keys_of(first).matches(keys_of(second)) }
+
 pub fn are_distinct(names: [Text]) -> Bool { group_same(names).size == names.size }
 
 // A name as it's first spelled, and the positions of it and the later names that are the same.
 pub data Group { name: Text, positions: List<Size> }
 
+pub spec fn Group.is_among(self, names: [Text]) -> Bool {
+  @positions.size > 0 and every at in @positions { at < names.size and are_same(@name, names[at]) }
+}
+
 // The groups are in the order in which their names first come.
 pub fn group_same(names: [Text]) -> List<Group> {
+  claim every at in 0..names.size {
+    any group in result { group.positions.has(at) }
+  }
+
+  claim every group in result { group.is_among(names) }
+
   var groups = List<Group>(), by_typed = Map<Text, Size>(), by_printed = Map<Text, Size>()
   for at, name in names {
+    invariant every key, group in by_typed {
+      group < groups.size and keys_of(groups[group].name).typed == key
+    }
+
+    invariant every key, group in by_printed {
+      group < groups.size and keys_of(groups[group].name).printed == key
+    }
+
+    invariant every group in groups { group.is_among(names) }
+
     keys = keys_of(name)
     (typed, printed) = (by_typed.get(keys.typed), by_printed.get(keys.printed))
     if typed is some(group) { groups[group].positions.push(at) }

@@ -43,6 +43,28 @@ pub spec fn Checkpoint.is_enough(
   }
 }
 
+// Each other span that is worse than `shown` is named, with its verdict or a worse one. And each
+// warning has a worse verdict than `shown`, which a span of that name really gives.
+pub spec fn Checkpoint.is_warned_by(
+  self,
+  warnings: [Heading],
+  shown: Verdict,
+  axles: Axles,
+  width_m: Length,
+) -> Bool {
+  every span in @others {
+    verdict = span.judge(axles, width_m).verdict
+    verdict.meets(shown) or any warning in warnings {
+      are_same(warning.name, span.name) and verdict.meets(warning.verdict)
+    }
+  }
+    and every warning in warnings {
+      not warning.verdict.meets(shown) and any span in @others {
+        are_same(warning.name, span.name) and span.judge(axles, width_m).verdict == warning.verdict
+      }
+    }
+}
+
 // The route that the second search is given refuses no load that would do.
 spec fn Checkpoint.is_searched_by(self, route: Route, before: Axles, width_m: Length) -> Bool {
   every after: Axles {
