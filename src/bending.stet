@@ -153,6 +153,8 @@ fn worst_run(axles: Axles, pivot: Size, span: Int) -> Run {
     invariant worst.is_reached(axles, pivot, span) and worst_nm > 0
     invariant front.kg == weight(axles[first..pivot + 1]) and front.behind_kg_mm == 0
     invariant front.ahead_kg_mm == -moment(axles[first..pivot + 1], pivot_mm)
+
+    // No run that has been tried so far peaks above the worst one.
     invariant covers_runs(axles, pivot, first, span, worst_nm)
 
     ahead_mm = pivot_mm - axles[first].offset_mm

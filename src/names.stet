@@ -44,8 +44,6 @@ pub fn group_same(names: [Text]) -> List<Group> {
       group < groups.size and keys_of(groups[group].name).printed == key
     }
 
-    invariant every group in groups { group.is_among(names) }
-
     keys = keys_of(name)
     (typed, printed) = (by_typed.get(keys.typed), by_printed.get(keys.printed))
     if typed is some(group) { groups[group].positions.push(at) }

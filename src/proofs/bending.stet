@@ -362,6 +362,7 @@ proof fn peak_is_reached(axles: [Axle], first: Int, pivot: Int, last: Int, span:
   }
 }
 
+// The reported bending really occurs, so the truck breaks any limit below it.
 proof fn only_higher_limits_hold(
   axles: [Axle],
   span: Int,
