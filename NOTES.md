@@ -5,6 +5,8 @@
    as `KM12` with a direction mark there, since both print as `KM�12` and names that matched before have
    to match still. The first is also `KM 12` and the second `KM12`, which have to differ. So today each
    pair of names is compared by itself, and two names aren't the same just because both match a third.
+   On a route with such a chain of names, a worse span is still named as being elsewhere, but the line
+   may not have just the name and verdict of its own heading.
 
 ## Rules that must always hold
 1. A truck's axle loads add up exactly to its total weight in kilograms.
