@@ -291,6 +291,6 @@ A sheet that failed one of those checks would stop the program, and so would ove
   says what was done, against a model that places one piece at a time on generated plans.
 - That a truck gives up just what its advice says, even if the search is cut short, and that `spare`
   and `urgent` change no report.
-- That the rule on trailers refuses no other truck, on every layout of up to five axles.
+- That the rule on trailers refuses no other truck, on up to five axles that are 1.3, 3 or 3.001 m apart.
 - Reading the plan, telling the trucks' names apart, and the exit codes for a plan that can't be read,
   for a repeated option, for `--bridge` with `--reload`, and for lost output.
