@@ -52,8 +52,8 @@ With no file, the command reads standard input. It exits with 0 if every truck m
 perhaps alone), 1 if any may not, 2 if the plan is refused, and 3 if the output was lost. An option
 that is given twice is refused with 2, even with the same value.
 
-The search for the least cargo to remove stops after 1,000,000 steps, or after `--search-steps N`.
-That's usually enough for 20 pallets or three stacks of sacks, often for four stacks, and seldom for
+The least unloading is the one with the fewest kilograms. The search for it stops after 1,000,000
+steps, or after `--search-steps N`. That's usually enough for 20 pallets or three stacks of sacks, often for four stacks, and seldom for
 more. Otherwise it offers the best that it found, checked in the same way, and says that less may be
 enough. Running out takes a few seconds for each piece of advice, so 20 trucks of sacks can take over
 a minute. With `--search-steps 10000` they take a second. The advice for sacks is then nearly as good,
@@ -173,6 +173,12 @@ Trucks' names, bridges' names and `--bridge`'s NAME are all compared in one way:
 
 **Give all of a bridge's spans one name.** Other accents, punctuation and a missing space make a
 different name, as with `Γέφυρα` and `ΓΕΦΥΡΑ`, or `KM 12` and `KM12`.
+
+**Names are compared pair by pair,** so two names aren't the same just because both match a third.
+`KM 12` with a tab for its space is the same as `KM12` with a direction mark there, since both print as
+`KM�12`. The first is also `KM 12` and the second `KM12`, which still differ. On a route with such a
+chain of names, a worse span is always named as being elsewhere, but that line may not have exactly the
+name and verdict of the span's own heading.
 
 ## The library
 
