@@ -1,11 +1,7 @@
-import ./samples { RouteSketch, TruckSketch, crate, deck, girder, lorry, unrated }
+import ./samples {
+  RouteSketch, TruckSketch, crate, deck, girder, kg_to_remove, loaded, lorry, overhung, unrated,
+}
 import ./trucks { Cargo }
-
-// It has 8,000 kg on its rear axle.
-fn loaded() -> Truck { lorry([Cargo { ..crate(1000, 4), count: 6 }]) }
-
-// The axles have 6,500 and 5,500 kg, and without the overhanging crate, 7,000 and 3,000.
-fn overhung() -> Truck { lorry([crate(5000, 0.8), crate(2000, 5)]) }
 
 fn judged(
   truck: Truck,
@@ -16,36 +12,32 @@ fn judged(
   assess_at(truck, Checkpoint { spans: [bridge], others: [other] }, search_steps)
 }
 
-fn LocalClearance.kg_to_remove(self) -> List<(Verdict, Int?)> {
-  @clearance.advice.map(advice => (advice.goal, advice.unloading?.removed_kg()))
-}
-
 test "another bridge's refusal changes neither the verdict nor the goals" {
   answer = judged(loaded(), deck(8000, 8000), each(deck(4000, 4000), unrated()))
   expect answer.clearance.trip.verdict == :cross_normally and answer.clearance.advice.is_empty()
 }
 
 test "crossing this bridge normally doesn't take crossing the others normally" {
-  expect judged(loaded(), deck(7000, 8000), deck(each(1000, 4000), 8000)).kg_to_remove()
+  expect kg_to_remove(judged(loaded(), deck(7000, 8000), deck(each(1000, 4000), 8000)).clearance)
     == [(:cross_normally, 1000)]
 }
 
 test "more comes off if another bridge would refuse what is enough for this one" {
   answer = judged(loaded(), deck(4000, 7000), deck(3000, 5000))
-  expect answer.kg_to_remove() == [(:cross_alone, 3000), (:cross_normally, 4000)]
+  expect kg_to_remove(answer.clearance) == [(:cross_alone, 3000), (:cross_normally, 4000)]
   expect answer.blocked.is_empty()
 }
 
 test "an unloading that mends this bridge and gets another's verdict worse isn't offered" {
-  expect judged(overhung(), girder(450), deck(7000, 7000)).kg_to_remove()
+  expect kg_to_remove(judged(overhung(), girder(450), deck(7000, 7000)).clearance)
     == [(:cross_alone, 2000), (:cross_normally, 2000)]
-  expect judged(overhung(), girder(450), deck(6500, each(6500, 7000))).kg_to_remove()
+  expect kg_to_remove(judged(overhung(), girder(450), deck(6500, each(6500, 7000))).clearance)
     == [(:cross_alone, 5000), (:cross_normally, 5000)]
 }
 
 test "a goal is blocked if only another bridge stands in its way" {
   answer = judged(loaded(), deck(1000, 7000), each(unrated(), deck(1000, 1000)))
-  expect answer.kg_to_remove() == [(:cross_alone, none), (:cross_normally, none)]
+  expect kg_to_remove(answer.clearance) == [(:cross_alone, none), (:cross_normally, none)]
   expect answer.blocked == [:cross_alone]
 }
 
@@ -63,7 +55,7 @@ test "a truck that would tip gets no verdict" {
 test "a second search that was cut short takes the other goal's unloading, if that is less" {
   // By itself, the second search for crossing alone removes 4,000 kg.
   truck = lorry([crate(1500, 3), crate(2000, 1), crate(2000, 3), crate(500, 0)])
-  expect judged(truck, deck(4000, 5000), deck(4000, 4500), search_steps: 0).kg_to_remove()
+  expect kg_to_remove(judged(truck, deck(4000, 5000), deck(4000, 4500), search_steps: 0).clearance)
     == [(:cross_alone, 3500), (:cross_normally, 3500)]
 }
 
@@ -113,7 +105,7 @@ test "the advice is the least of all the unloadings that suit the whole route" (
   here: RouteSketch,
   elsewhere: RouteSketch,
 ) {
-  truck = TruckSketch { ..sketch, cargo: sketch.cargo.first_items(4) }.truck()
+  truck = sketch.first_items(4).truck()
   checkpoint = checkpoint_for(truck, here, elsewhere)
   answer = assess_at(truck, checkpoint) catch WouldTip {} { return }
   loads = steerable_loads(truck)
@@ -134,7 +126,7 @@ test "however soon the search stops, advice suits the others, and is only change
   elsewhere: RouteSketch,
   search_steps: u8,
 ) {
-  truck = if has_sacks { sketch.with_stacks(sketch.cargo.first_items(8)) } else { sketch.truck() }
+  truck = sketch.with_sacks_or_pieces(has_sacks)
   checkpoint = checkpoint_for(truck, here, elsewhere)
   answer = assess_at(truck, checkpoint, search_steps) catch WouldTip {} { return }
   expect all_suit(checkpoint.others, truck, answer.clearance)

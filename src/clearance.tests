@@ -1,14 +1,7 @@
 import ./bridges { BendingLimit, Bridge, Limits, Rating }
-import ./samples { RouteSketch, TruckSketch, crate, deck, lorry, unrated }
+import ./samples { RouteSketch, TruckSketch, crate, deck, kg_to_remove, loaded, lorry, unrated }
 import ./trucks { Cargo, Pieces }
 import ./units { Kilograms, Length, Position }
-
-// It has 8,000 kg on its rear axle.
-fn loaded() -> Truck { lorry([Cargo { ..crate(1000, 4), count: 6 }]) }
-
-fn Clearance.kg_to_remove(self) -> List<(Verdict, Int?)> {
-  @advice.map(advice => (advice.goal, advice.unloading?.removed_kg()))
-}
 
 test "a truck that may cross normally needs no advice" {
   clearance = assess(loaded(), [deck(8000, 8000)])
@@ -18,7 +11,7 @@ test "a truck that may cross normally needs no advice" {
 test "a truck that has to cross alone is told how to cross normally" {
   clearance = assess(loaded(), [deck(6000, 8000), deck(8000, 8000)])
   expect clearance.trip.verdict == :cross_alone
-  expect clearance.kg_to_remove() == [(:cross_normally, 2000)]
+  expect kg_to_remove(clearance) == [(:cross_normally, 2000)]
 }
 
 test "a refused truck is judged on every bridge, and told how to get each better verdict" {
@@ -26,7 +19,7 @@ test "a refused truck is judged on every bridge, and told how to get each better
   expect clearance.trip.verdict == :do_not_cross
   expect clearance.trip.crossings.map(crossing => crossing.verdict)
     == [:do_not_cross, :cross_alone, :cross_normally]
-  expect clearance.kg_to_remove() == [(:cross_alone, 1000), (:cross_normally, 4000)]
+  expect kg_to_remove(clearance) == [(:cross_alone, 1000), (:cross_normally, 4000)]
 }
 
 test "unloading mends neither a missing rating nor a truck's width" {
@@ -37,7 +30,7 @@ test "unloading mends neither a missing rating nor a truck's width" {
   }
 
   expect clearance.trip.verdict == :do_not_cross
-  expect clearance.kg_to_remove() == [(:cross_alone, none), (:cross_normally, none)]
+  expect kg_to_remove(clearance) == [(:cross_alone, none), (:cross_normally, none)]
   expect clearance.advice.all(advice => advice.is_search_complete)
 }
 
@@ -78,12 +71,12 @@ test "extreme sizes don't overflow, and the check accepts what the search propos
 test "a search that was cut short takes the other goal's unloading, if that is less" {
   // By itself, the search for crossing alone removes 4,000 kg.
   truck = lorry([crate(1500, 3), crate(2000, 1), crate(2000, 3), crate(500, 0)])
-  expect assess(truck, [deck(4000, 4500)], search_steps: 0).kg_to_remove()
+  expect kg_to_remove(assess(truck, [deck(4000, 4500)], search_steps: 0))
     == [(:cross_alone, 3500), (:cross_normally, 3500)]
 
   // By itself, the search for crossing normally removes 1,000 kg.
   overhung = lorry([crate(1000, -1), crate(500, 0), crate(1000, 5)])
-  expect assess(overhung, [deck(4000, 4250)], search_steps: 0).kg_to_remove()
+  expect kg_to_remove(assess(overhung, [deck(4000, 4250)], search_steps: 0))
     == [(:cross_alone, 500), (:cross_normally, 500)]
 }
 
@@ -93,9 +86,9 @@ test "crossing alone never takes more unloading than crossing normally" (
   way: RouteSketch,
   search_steps: u8,
 ) {
-  truck = if has_sacks { sketch.with_stacks(sketch.cargo.first_items(8)) } else { sketch.truck() }
+  truck = sketch.with_sacks_or_pieces(has_sacks)
   clearance = assess(truck, way.route_for(truck), search_steps) catch WouldTip {} { return }
-  [(_, alone_kg), (_, some(normal_kg))] = clearance.kg_to_remove() else return
+  [(_, alone_kg), (_, some(normal_kg))] = kg_to_remove(clearance) else return
   expect alone_kg is some(kg) and kg <= normal_kg
 }
 
@@ -105,7 +98,7 @@ test "a driver who follows any advice can steer, however soon the search stops" 
   way: RouteSketch,
   search_steps: u8,
 ) {
-  truck = if has_sacks { sketch.with_stacks(sketch.cargo.first_items(8)) } else { sketch.truck() }
+  truck = sketch.with_sacks_or_pieces(has_sacks)
   clearance = assess(truck, way.route_for(truck), search_steps) catch WouldTip {} { return }
   for advice in clearance.advice {
     offer = advice.unloading else continue
@@ -142,7 +135,7 @@ test "a search that is cut short doesn't leave a tonne of sacks behind for nothi
     span(8, 236, 10_001),
     span(6, 139, 6889),
   ]
-  expect assess(truck, route, search_steps: 10_000).kg_to_remove()
+  expect kg_to_remove(assess(truck, route, search_steps: 10_000))
     == [(:cross_alone, 4135), (:cross_normally, 4135)]
 }
 
@@ -152,7 +145,7 @@ test "a search that is cut short finds the counterweight for a truck that can't 
 
   // Keeping 40 sacks at 6 m takes 500 kg off the front axle, and leaves 3,500 kg on the rear one.
   clearance = assess(truck, [deck(3700, 3700)], search_steps: 10_000)
-  expect clearance.kg_to_remove() is [(_, some(alone_kg)), (_, some(normal_kg))]
+  expect kg_to_remove(clearance) is [(_, some(alone_kg)), (_, some(normal_kg))]
     and max(alone_kg, normal_kg) <= (300 - 40) * 25
 }
 
@@ -197,7 +190,7 @@ test "a truck gives up just what its advice says, however soon the search stops"
   way: RouteSketch,
   search_steps: u8,
 ) {
-  truck = if has_sacks { sketch.with_stacks(sketch.cargo.first_items(8)) } else { sketch.truck() }
+  truck = sketch.with_sacks_or_pieces(has_sacks)
   route = way.route_for(truck)
   clearance = assess(truck, route, search_steps) catch WouldTip {} { return }
   for advice in clearance.advice {

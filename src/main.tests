@@ -119,8 +119,7 @@ test "the report and the exit code are those of each truck's assessment" (
 ) with scenarios {
   var convoy = List<Truck>()
   for at, sketch in others.first_items(2) + [first] {
-    few = TruckSketch { ..sketch, cargo: sketch.cargo.first_items(5) }
-    truck = if has_sacks { few.with_stacks(few.cargo) } else { few.truck() }
+    truck = sketch.first_items(5).with_sacks_or_pieces(has_sacks)
     convoy.push(Truck { ..truck, name: "truck {at}" })
   }
 
@@ -155,7 +154,7 @@ test "with --bridge, the report and the exit code are that bridge's part of the 
 ) with scenarios {
   var convoy = List<Truck>()
   for at, sketch in others.first_items(2) + [first] {
-    truck = TruckSketch { ..sketch, cargo: sketch.cargo.first_items(5) }.truck()
+    truck = sketch.first_items(5).truck()
     convoy.push(Truck { ..truck, name: "truck {at}" })
   }
 

@@ -1,9 +1,6 @@
-import ./samples { crate, deck, flatbed, girder, lorry, unrated }
+import ./samples { crate, deck, flatbed, girder, loaded, lorry, unrated }
 import ./trucks { Cargo, Pieces, Place }
 import ./units { Kilograms, Length, Position }
-
-// It has 8,000 kg on its rear axle.
-fn loaded() -> Truck { lorry([Cargo { ..crate(1000, 4), count: 6 }]) }
 
 test "what comes off one truck goes on another, and the rest is left behind" {
   sheet = reload([loaded(), flatbed(2, 2500)], [deck(5000, 7000)], :normally)

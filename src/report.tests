@@ -106,13 +106,13 @@ test "both axles of a twin steer count toward a truck's own least share" {
     """
 }
 
-fn flatbed() -> Truck {
+fn tank_and_generator() -> Truck {
   tank = Cargo { name: "water tank", each_kg: 4000, at_m: 1 }
   Truck { ..lorry([tank, Cargo { name: "generator", each_kg: 5900, at_m: 6 }]), name: "Flatbed" }
 }
 
 test "the advice doesn't lift the weight off the front axle" {
-  expect report(flatbed(), [ford_bridge()]) == """
+  expect report(tank_and_generator(), [ford_bridge()]) == """
     Flatbed: CROSS ALONE
       axles 3,050 + 11,850 = 14,900 kg, 2.5 m wide
       Ford Bridge: cross alone
@@ -127,8 +127,8 @@ test "the advice doesn't lift the weight off the front axle" {
 }
 
 test "with a least share of 0 steering never matters, and with too much no unloading will do" {
-  fussy = Truck { ..flatbed(), name: "Fussy", least_front_percent: 67 }
-  convoy = [Truck { ..flatbed(), least_front_percent: 0 }, fussy]
+  fussy = Truck { ..tank_and_generator(), name: "Fussy", least_front_percent: 67 }
+  convoy = [Truck { ..tank_and_generator(), least_front_percent: 0 }, fussy]
   expect convoy_report(convoy, ford_bridge()) == """
     Flatbed: CROSS ALONE
       axles 3,050 + 11,850 = 14,900 kg, 2.5 m wide

@@ -1,6 +1,7 @@
-// Trucks and bridges that several modules' tests share.
+// The trucks, bridges and helpers that several modules' tests share.
 import random
-import ./bridges { Bridge, Limits, Rating }
+import ./bridges { Bridge, Limits, Rating, Verdict }
+import ./clearance { Clearance }
 import ./routes { Route }
 import ./trucks { Cargo, Place, Truck }
 import ./units { Kilograms, KilonewtonMetres, Metres, Position }
@@ -18,6 +19,12 @@ pub fn lorry(take cargo: List<Cargo>) -> Truck {
     cargo,
   }
 }
+
+// A lorry with 8,000 kg on its rear axle.
+pub fn loaded() -> Truck { lorry([Cargo { ..crate(1000, 4), count: 6 }]) }
+
+// The axles have 6,500 and 5,500 kg, and without the overhanging crate, 7,000 and 3,000.
+pub fn overhung() -> Truck { lorry([crate(5000, 0.8), crate(2000, 5)]) }
 
 // An empty lorry with one spare place.
 pub fn flatbed(at_m: Position, kg: Kilograms) -> Truck {
@@ -38,6 +45,11 @@ pub fn girder(bending_knm: KilonewtonMetres) -> Bridge {
 }
 
 pub fn unrated() -> Bridge { Bridge { name: "unrated", span_m: 4 } }
+
+// Each goal of the advice, and how many kilograms come off for it.
+pub fn kg_to_remove(clearance: Clearance) -> List<(Verdict, Int?)> {
+  clearance.advice.map(advice => (advice.goal, advice.unloading?.removed_kg()))
+}
 
 // Generated values of these types make trucks of a likely size, some with overhanging cargo.
 pub data AxleSketch { spacing: u8, weight: u8 }
@@ -104,6 +116,15 @@ pub fn TruckSketch.with_stacks(self, stacks: [CargoSketch]) -> Truck {
   })
 
   Truck { ..truck, cargo }.with_steering(@steering)
+}
+
+pub fn TruckSketch.with_sacks_or_pieces(self, has_sacks: Bool) -> Truck {
+  if has_sacks { @with_stacks(@cargo.first_items(8)) } else { @truck() }
+}
+
+// The same sketch with at most this many items of cargo.
+pub fn TruckSketch.first_items(self, count: Size) -> TruckSketch {
+  TruckSketch { ..self, cargo: @cargo.first_items(count) }
 }
 
 // A bridge's limits are drawn near what a truck asks of it, so that any of them may be in the way.

@@ -71,7 +71,7 @@ test "removes as little as the best of all possible removals" (
   is_alone: Bool,
 ) {
   // Five items have up to 1,024 removals.
-  truck = TruckSketch { ..sketch, cargo: sketch.cargo.first_items(5) }.truck()
+  truck = sketch.first_items(5).truck()
   strain = girder(1).judge(truck.axles() else return, truck.width_m).strain
   axle_kg = strain.heaviest_axle_kg * (100 - Int(axle_cut) % 40) / 100
   bending_nm = strain.worst.bending_knm.units * (100 - Int(bending_cut) % 30) / 100
@@ -122,7 +122,7 @@ test "heavy pieces are compared with every removal, on routes of every shape" (
   sketch: TruckSketch,
   way: RouteSketch,
 ) {
-  truck = TruckSketch { ..sketch, cargo: sketch.cargo.first_items(4) }.truck()
+  truck = sketch.first_items(4).truck()
   expect_least(truck, way.route_for(truck))
 }
 

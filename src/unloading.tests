@@ -1,7 +1,7 @@
-import ./samples { crate, deck, girder, lorry, unrated }
+import ./samples { crate, deck, girder, loaded, lorry, overhung, unrated }
 
 test "an unloading gets the lighter truck's worst verdict on the route" {
-  truck = lorry([Cargo { ..crate(1000, 4), count: 6 }])
+  truck = loaded()
   route: Route = [deck(9000, 9000), deck(5000, 6000), deck(7000, 7000)]
   expect check_unloading(truck, [1], route) is none
   expect check_unloading(truck, [2], route)?.trip.verdict == :cross_alone
@@ -11,8 +11,7 @@ test "an unloading gets the lighter truck's worst verdict on the route" {
 }
 
 test "an unloading that mends one bridge and breaks another is refused" {
-  // The axles have 6,500 and 5,500 kg, and without the overhanging crate, 7,000 and 3,000.
-  truck = lorry([crate(5000, 0.8), crate(2000, 5)])
+  truck = overhung()
   expect check_unloading(truck, [0, 0], [deck(6500, 6500)]) is not none
   expect check_unloading(truck, [0, 0], [girder(450)]) is none
   expect check_unloading(truck, [0, 1], [girder(450)]) is not none
