@@ -1,7 +1,9 @@
-import ./bridges { BendingLimit, Bridge, Limits, Rating }
-import ./samples { RouteSketch, TruckSketch, crate, deck, kg_to_remove, loaded, lorry, unrated }
-import ./trucks { Cargo, Pieces }
-import ./units { Kilograms, Length, Position }
+import ./bridges { Bridge, Limits, Rating }
+import ./samples {
+  RouteSketch, TruckSketch, crate, deck, kg_to_remove, limits, loaded, lorry, rated, stack, unrated,
+}
+import ./trucks { Cargo }
+import ./units { Length, Position }
 
 test "a truck that may cross normally needs no advice" {
   clearance = assess(loaded(), [deck(8000, 8000)])
@@ -111,18 +113,14 @@ test "a driver who follows any advice can steer, however soon the search stops" 
   }
 }
 
-fn sacks(count: Pieces, each_kg: Kilograms, at_m: Position) -> Cargo {
-  Cargo { name: "sacks", count, each_kg, at_m }
-}
-
-fn span(span_m: Length, bending_knm: BendingLimit, axle_kg: Kilograms) -> Bridge {
-  normal = Limits { bending_knm, axle_kg, width_m: 3 }
-  Bridge { name: "span", span_m, rating: Rating { normal } }
-}
-
 test "a search that is cut short doesn't leave a tonne of sacks behind for nothing" {
   truck = Truck {
-    ..lorry([sacks(305, 20, 1.6), sacks(165, 20, 3.6), sacks(241, 20, 5.3), sacks(145, 25, 7.7)]),
+    ..lorry([
+      stack("sacks", 305, 20, 1.6),
+      stack("sacks", 165, 20, 3.6),
+      stack("sacks", 241, 20, 5.3),
+      stack("sacks", 145, 25, 7.7),
+    ]),
     axle_spacings_m: [1.9, 3.2, 1.4],
     front_axles: 2,
     empty_axle_kg: [3500, 3400, 2400, 2400],
@@ -130,18 +128,21 @@ test "a search that is cut short doesn't leave a tonne of sacks behind for nothi
 
   // A table of every weight and moment that could be removed shows that 4,135 kg is the least.
   route: Route = [
-    span(35, 2087, 9622),
-    span(38, 2166, 9782),
-    span(8, 236, 10_001),
-    span(6, 139, 6889),
+    rated("span", 35, limits(2087, 9622)),
+    rated("span", 38, limits(2166, 9782)),
+    rated("span", 8, limits(236, 10_001)),
+    rated("span", 6, limits(139, 6889)),
   ]
   expect kg_to_remove(assess(truck, route, search_steps: 10_000))
     == [(:cross_alone, 4135), (:cross_normally, 4135)]
 }
 
 test "a search that is cut short finds the counterweight for a truck that can't cross empty" {
-  stacks: List<Position> = [4.4, 4.8, 5.2, 5.6, 6]
-  truck = Truck { ..lorry(stacks.map(at_m => sacks(60, 25, at_m))), empty_axle_kg: [4200, 2000] }
+  places: List<Position> = [4.4, 4.8, 5.2, 5.6, 6]
+  truck = Truck {
+    ..lorry(places.map(at_m => stack("sacks", 60, 25, at_m))),
+    empty_axle_kg: [4200, 2000],
+  }
 
   // Keeping 40 sacks at 6 m takes 500 kg off the front axle, and leaves 3,500 kg on the rear one.
   clearance = assess(truck, [deck(3700, 3700)], search_steps: 10_000)
@@ -151,16 +152,16 @@ test "a search that is cut short finds the counterweight for a truck that can't 
 
 test "and finds one when the limits leave less room than one of the outermost sacks" {
   cargo: List<Cargo> = [
-    sacks(30, 50, 5.049),
-    sacks(30, 20, 4.701),
-    sacks(30, 40, 5.388),
-    sacks(30, 20, 5.367),
-    sacks(30, 50, 5.484),
+    stack("sacks", 30, 50, 5.049),
+    stack("sacks", 30, 20, 4.701),
+    stack("sacks", 30, 40, 5.388),
+    stack("sacks", 30, 20, 5.367),
+    stack("sacks", 30, 50, 5.484),
   ]
   truck = Truck { ..lorry(cargo), empty_axle_kg: [6000, 2000] }
 
   // Of the last stack, 14 sacks are too few for the front axle, and 15 too many for the span.
-  advice = assess(truck, [span(39, 777.719, 5732)], search_steps: 3000).advice
+  advice = assess(truck, [rated("span", 39, limits(777.719, 5732))], search_steps: 3000).advice
   expect advice[1].unloading?.lighter.total_kg() == 8000 + 740
 }
 

@@ -1,31 +1,15 @@
 // The owner's worked examples of reloading. The demo plan is another, in main.tests.
-import ./bridges { BendingLimit, Bridge, Limits, Rating }
+import ./bridges { Bridge }
 import ./clearance { Goal }
 import ./reloading { reload }
 import ./report { describe_sheet }
 import ./routes { Route }
-import ./samples { lorry }
-import ./trucks { Cargo, Pieces, Place, Truck }
-import ./units { Kilograms, Length, Position }
-
-fn item(name: Str, count: Pieces, each_kg: Kilograms, at_m: Position) -> Cargo {
-  Cargo { name, count, each_kg, at_m }
-}
+import ./samples { limits, lorry, rated, stack }
+import ./trucks { Cargo, Place, Truck }
+import ./units { Kilograms, Position }
 
 fn urgent(cargo: Cargo) -> Cargo { Cargo { ..cargo, urgent: true } }
 fn place(at_m: Position, kg: Kilograms) -> Place { Place { at_m, kg } }
-
-fn truck(name: Str, take cargo: List<Cargo>, take spare: List<Place> = []) -> Truck {
-  Truck { ..lorry(cargo), name, spare }
-}
-
-fn limits(bending_knm: BendingLimit, axle_kg: Kilograms, width_m: Length = 3) -> Limits {
-  Limits { bending_knm, axle_kg, width_m }
-}
-
-fn bridge(name: Str, span_m: Length, normal: Limits, alone: Limits? = none) -> Bridge {
-  Bridge { name, span_m, rating: Rating { normal, alone } }
-}
 
 fn sheet(convoy: [Truck], route: Route, goal: Goal, all_go: Bool) -> Text {
   answer = reload(convoy, route, goal)
@@ -35,18 +19,15 @@ fn sheet(convoy: [Truck], route: Route, goal: Goal, all_go: Bool) -> Text {
 
 test "a piece is moved on its own truck, though another has room" {
   convoy: List<Truck> = [
-    truck("Lead", [], [place(2, 3000)]),
+    lorry([], name: "Lead", spare: [place(2, 3000)]),
     Truck {
-      ..truck(
-        "Second",
-        [item("rice", 60, 50, 1.6), item("pump", 1, 1100, 6)],
-        [place(5, 2000), place(3, 2000)],
-      ),
+      ..lorry([stack("rice", 60, 50, 1.6), stack("pump", 1, 1100, 6)], name: "Second"),
       empty_axle_kg: [2500, 2500],
+      spare: [place(5, 2000), place(3, 2000)],
     },
   ]
 
-  route: Route = [bridge("Culvert", 6, limits(500, 4800), limits(600, 5500))]
+  route: Route = [rated("Culvert", 6, limits(500, 4800), limits(600, 5500))]
   expect sheet(convoy, route, :normally, all_go: true) == """
     Lead: CROSS NORMALLY as it is
       checked again with axles 3,000 + 2,000 = 5,000 kg, 2.5 m wide:
@@ -66,18 +47,21 @@ test "a piece is moved on its own truck, though another has room" {
 test "urgent pieces are placed first, and marked if they're left" {
   convoy: List<Truck> = [
     Truck {
-      ..truck("Heavy", [
-        item("maize", 10, 50, 2),
-        item("pump", 1, 400, 2),
-        urgent(item("cholera kits", 4, 45, 2)),
-        urgent(item("clinic tent", 1, 900, 2)),
-      ]),
+      ..lorry(
+        [
+          stack("maize", 10, 50, 2),
+          stack("pump", 1, 400, 2),
+          urgent(stack("cholera kits", 4, 45, 2)),
+          urgent(stack("clinic tent", 1, 900, 2)),
+        ],
+        name: "Heavy",
+      ),
       empty_axle_kg: [3000, 6500],
     },
-    truck("Light", [item("soap", 20, 25, 2)], [place(2, 700)]),
+    lorry([stack("soap", 20, 25, 2)], name: "Light", spare: [place(2, 700)]),
   ]
 
-  route: Route = [bridge("Culvert", 6, limits(500, 6000))]
+  route: Route = [rated("Culvert", 6, limits(500, 6000))]
   expect sheet(convoy, route, :normally, all_go: false) == """
     Heavy: STAYS BEHIND
       No unloading lets it cross every bridge normally.
@@ -98,15 +82,15 @@ test "urgent pieces are placed first, and marked if they're left" {
 
 test "a stack is spread over several trucks and places" {
   convoy: List<Truck> = [
-    truck("A", [item("rice", 200, 50, 2.5)]),
-    truck("B", [item("flour", 200, 25, 2.5)], [place(2, 5000)]),
-    truck("C", [item("beans", 40, 50, 2.5)], [place(1.5, 500), place(3, 4000)]),
-    truck("D", [], [place(2, 4000)]),
+    lorry([stack("rice", 200, 50, 2.5)], name: "A"),
+    lorry([stack("flour", 200, 25, 2.5)], name: "B", spare: [place(2, 5000)]),
+    lorry([stack("beans", 40, 50, 2.5)], name: "C", spare: [place(1.5, 500), place(3, 4000)]),
+    lorry([], name: "D", spare: [place(2, 4000)]),
   ]
 
   route: Route = [
-    bridge("Culvert", 6, limits(500, 12000), limits(600, 13000)),
-    bridge("Bailey", 20, limits(400, 12000), limits(470, 13000)),
+    rated("Culvert", 6, limits(500, 12000), limits(600, 13000)),
+    rated("Bailey", 20, limits(400, 12000), limits(470, 13000)),
   ]
   expect sheet(convoy, route, :alone, all_go: true) == """
     A: CROSS ALONE once reloaded
@@ -141,13 +125,16 @@ test "a stack is spread over several trucks and places" {
 test "a second round places a piece that needed a counterweight" {
   convoy: List<Truck> = [
     Truck {
-      ..truck("Tanker", [item("generator", 1, 2000, 2), item("rice", 10, 50, 2)]),
+      ..lorry([stack("generator", 1, 2000, 2), stack("rice", 10, 50, 2)], name: "Tanker"),
       empty_axle_kg: [4000, 9000],
     },
-    Truck { ..truck("Flatbed", [], [place(1, 500), place(6, 2000)]), empty_axle_kg: [2200, 2000] },
+    Truck {
+      ..lorry([], name: "Flatbed", spare: [place(1, 500), place(6, 2000)]),
+      empty_axle_kg: [2200, 2000],
+    },
   ]
 
-  route: Route = [bridge("Culvert", 6, limits(500, 8000))]
+  route: Route = [rated("Culvert", 6, limits(500, 8000))]
   expect sheet(convoy, route, :normally, all_go: false) == """
     Tanker: STAYS BEHIND
       No unloading lets it cross every bridge normally.
@@ -165,12 +152,12 @@ test "a second round places a piece that needed a counterweight" {
 
 test "a truck that takes a piece takes on the width of that piece's truck" {
   convoy: List<Truck> = [
-    Truck { ..truck("Wide", [item("water tank", 1, 800, 2)]), width_m: 3.1 },
-    Truck { ..truck("Full", [item("rice", 100, 50, 4)]), width_m: 2.6 },
-    Truck { ..truck("Narrow", [], [place(2, 5000)]), width_m: 2.4 },
+    Truck { ..lorry([stack("water tank", 1, 800, 2)], name: "Wide"), width_m: 3.1 },
+    Truck { ..lorry([stack("rice", 100, 50, 4)], name: "Full"), width_m: 2.6 },
+    Truck { ..lorry([], name: "Narrow", spare: [place(2, 5000)]), width_m: 2.4 },
   ]
 
-  route: Route = [bridge("Truss", 12, limits(600, 6000, 2.5), limits(700, 6500))]
+  route: Route = [rated("Truss", 12, limits(600, 6000, 2.5), limits(700, 6500))]
   expect sheet(convoy, route, :alone, all_go: false) == """
     Wide: STAYS BEHIND
       No unloading lets it cross every bridge at least alone.
@@ -194,14 +181,14 @@ test "a truck that takes a piece takes on the width of that piece's truck" {
 
 test "a truck that can't steer is unloaded, or else stays behind" {
   convoy: List<Truck> = [
-    truck("Tail heavy", [item("cement", 8, 500, 6)]),
+    lorry([stack("cement", 8, 500, 6)], name: "Tail heavy"),
     Truck {
-      ..truck("Crane", [item("tools", 2, 100, 3)], [place(0, 3000)]),
+      ..lorry([stack("tools", 2, 100, 3)], name: "Crane", spare: [place(0, 3000)]),
       empty_axle_kg: [1000, 6000],
     },
   ]
 
-  route: Route = [bridge("Culvert", 6, limits(500, 9000), limits(600, 10000))]
+  route: Route = [rated("Culvert", 6, limits(500, 9000), limits(600, 10000))]
   expect sheet(convoy, route, :normally, all_go: false) == """
     Tail heavy: CROSS NORMALLY once reloaded
       take off cement: 3 of 8 (500 kg each, at 6 m)
@@ -221,12 +208,12 @@ test "a truck that can't steer is unloaded, or else stays behind" {
 
 test "an unrated bridge keeps everything behind" {
   convoy: List<Truck> = [
-    truck("A", [urgent(item("vaccines", 3, 20, 2))]),
-    truck("B", [], [place(2, 1000)]),
+    lorry([urgent(stack("vaccines", 3, 20, 2))], name: "A"),
+    lorry([], name: "B", spare: [place(2, 1000)]),
   ]
 
   route: Route = [
-    bridge("Culvert", 6, limits(500, 9000), limits(600, 10000)),
+    rated("Culvert", 6, limits(500, 9000), limits(600, 10000)),
     Bridge { name: "Timber", span_m: 8 },
   ]
   expect sheet(convoy, route, :alone, all_go: false) == """

@@ -1,5 +1,4 @@
-import ./bridges { Bridge, Limits, Rating }
-import ./samples { crate, deck, flatbed, girder, lorry }
+import ./samples { crate, deck, flatbed, girder, limits, lorry, rated }
 import ./trucks { Place }
 
 // Puts some of a lorry's 500 kg crates on the truck's first place.
@@ -48,8 +47,7 @@ test "a truck becomes as wide as the one whose cargo it takes, and never narrowe
   expect with_crates(narrow, 1, [girder(9000)])?.loaded.width_m == 2.5
   expect with_crates(Truck { ..narrow, width_m: 3 }, 1, [girder(9000)])?.loaded.width_m == 3
 
-  normal = Limits { bending_knm: 9000, axle_kg: 9000, width_m: 2.499 }
-  gate = Bridge { name: "gate", span_m: 4, rating: Rating { normal } }
+  gate = rated("gate", 4, limits(9000, 9000, width_m: 2.499))
   expect with_crates(narrow, 1, [gate]) is none
 }
 

@@ -2,13 +2,14 @@
 import json
 import random
 import server/scenarios { CommandResult, run_command, start_command }
-import ./bridges { Bridge, Limits, Rating, Verdict }
+import ./bridges { Bridge, Verdict }
 import ./checkpoints { Checkpoint }
 import ./report_model { expected_at, expected_report, without_commas }
-import ./samples { RouteSketch, TruckSketch, deck, drawn_convoy, drawn_route, lorry }
+import ./samples {
+  RouteSketch, TruckSketch, deck, drawn_convoy, drawn_route, limits, lorry, rated, stack,
+}
 import ./sheet_model { expected_sheet }
-import ./trucks { Cargo, Pieces }
-import ./units { Kilograms, Length, Position }
+import ./trucks { Cargo }
 
 const demo: [u8] = embed "../demo/plan.json"
 const demo_sheet: [u8] = embed "../demo/sheet.txt"
@@ -290,31 +291,15 @@ test "a damaged plan is refused or reloaded, and never panics" (position: u16, n
 }
 
 // The owner's worked examples of --bridge.
-const highway = Bridge {
-  name: "Highway",
-  span_m: 10,
-  rating: Rating {
-    normal: Limits { bending_knm: 600, axle_kg: 13_000, width_m: 4 },
-    alone: Limits { bending_knm: 700, axle_kg: 15_000, width_m: 4 },
-  },
-}
+const highway = rated("Highway", 10, limits(600, 13_000, 4), limits(700, 15_000, 4))
+const culvert = rated("Culvert", 6, limits(100, 6000), limits(120, 7500))
 
-const culvert = Bridge {
-  name: "Culvert",
-  span_m: 6,
-  rating: Rating {
-    normal: Limits { bending_knm: 100, axle_kg: 6000, width_m: 3 },
-    alone: Limits { bending_knm: 120, axle_kg: 7500, width_m: 3 },
-  },
-}
+// These let the rice lorry cross a span of up to 10 m.
+const sturdy = limits(400, 12_000)
 
-fn carrying(name: Str, item: Str, count: Pieces, each_kg: Kilograms, at_m: Position) -> Truck {
-  Truck { ..lorry([Cargo { name: item, count, each_kg, at_m }]), name }
-}
-
-fn light() -> Truck { carrying("Light", "tents", 10, 60, 2) }
-fn maize() -> Truck { carrying("Maize", "maize", 120, 50, 3) }
-fn rice_lorry() -> Truck { carrying("Lorry", "rice", 200, 50, 3) }
+fn light() -> Truck { lorry([stack("tents", 10, 60, 2)], name: "Light") }
+fn maize() -> Truck { lorry([stack("maize", 120, 50, 3)], name: "Maize") }
+fn rice_lorry() -> Truck { lorry([stack("rice", 200, 50, 3)], name: "Lorry") }
 
 fn expect_report(name: Str, plan: Plan, exit_code: u8, stdout: Str) {
   with_tool(() => {
@@ -372,7 +357,11 @@ test "--bridge gives advice only for verdicts that are better than the heading's
 }
 
 test "--bridge exits with 0 though another bridge refuses a truck" with scenarios {
-  plan = Plan { trucks: [carrying("Heavy", "rice", 160, 50, 3)], route: [culvert, highway] }
+  plan = Plan {
+    trucks: [lorry([stack("rice", 160, 50, 3)], name: "Heavy")],
+    route: [culvert, highway],
+  }
+
   expect_report("Highway", plan, exit_code: 0, """
     Heavy at Highway: CROSS NORMALLY
       axles 5,000 + 8,000 = 13,000 kg, 2.5 m wide
@@ -384,8 +373,7 @@ test "--bridge exits with 0 though another bridge refuses a truck" with scenario
 }
 
 test "--bridge shows every span with the name, under the worst of their verdicts" with scenarios {
-  normal = Limits { bending_knm: 400, axle_kg: 9000, width_m: 3 }
-  first = Bridge { name: "Long Bridge", span_m: 12, rating: Rating { normal } }
+  first = rated("Long Bridge", 12, limits(400, 9000))
   route: Route = [first, highway, Bridge { ..culvert, name: "long bridge" }]
   expect_report(" LONG  BRIDGE", Plan { trucks: [maize()], route }, exit_code: 0, """
     Maize at Long Bridge: CROSS ALONE
@@ -419,15 +407,10 @@ test "--bridge sends no truck over an unrated bridge" with scenarios {
 }
 
 test "--bridge keeps the lines on width and steering" with scenarios {
-  rating = Rating {
-    normal: Limits { bending_knm: 400, axle_kg: 9000, width_m: 3 },
-    alone: Limits { bending_knm: 450, axle_kg: 9500, width_m: 3.1 },
-  }
-
-  wide = Truck { ..carrying("Wide", "tank", 1, 1000, 2), width_m: 3.2 }
+  wide = Truck { ..lorry([stack("tank", 1, 1000, 2)], name: "Wide"), width_m: 3.2 }
   plan = Plan {
-    trucks: [wide, carrying("Tail-heavy", "pump", 1, 2000, 7.6)],
-    route: [Bridge { name: "Bailey", span_m: 12, rating }, highway],
+    trucks: [wide, lorry([stack("pump", 1, 2000, 7.6)], name: "Tail-heavy")],
+    route: [rated("Bailey", 12, limits(400, 9000), limits(450, 9500, 3.1)), highway],
   }
 
   expect_report("Bailey", plan, exit_code: 1, """
@@ -460,8 +443,7 @@ test "an option that is given twice is refused by name, even with the same value
     ("--search-steps", "--search-steps 5 --search-steps 5"),
   )
 
-  weak = Rating { normal: Limits { bending_knm: 50, axle_kg: 4000, width_m: 3 } }
-  route: Route = [Bridge { name: "Weak", span_m: 6, rating: weak }, sturdy("Strong", 6)]
+  route: Route = [rated("Weak", 6, limits(50, 4000)), rated("Strong", 6, sturdy)]
   with_tool(() => {
     expect run_command(args, input: json.encode(Plan { trucks: [rice_lorry()], route }))
       == CommandResult { exit_code: 2, stderr: "convoy: {option} was given twice (see --help)\n" }
@@ -538,16 +520,11 @@ test "a millimetre more in either group refuses the whole plan" with scenarios {
   })
 }
 
-fn sturdy(name: Str, span_m: Length) -> Bridge {
-  normal = Limits { bending_knm: 400, axle_kg: 12_000, width_m: 3 }
-  Bridge { name, span_m, rating: Rating { normal } }
-}
-
 test "--bridge shows spans whose names have tabs, line breaks or direction marks" with scenarios {
   route: Route = [
-    sturdy("Long Bridge", 6),
-    sturdy("Long\tBridge\r\n", 8),
-    sturdy("\u{202a}Long Bridge\u{202c}\u{200f}", 10),
+    rated("Long Bridge", 6, sturdy),
+    rated("Long\tBridge\r\n", 8, sturdy),
+    rated("\u{202a}Long Bridge\u{202c}\u{200f}", 10, sturdy),
     Bridge { name: "Long Bridge\t", span_m: 20 },
   ]
 
@@ -570,7 +547,7 @@ test "--bridge shows spans whose names have tabs, line breaks or direction marks
 }
 
 test "--bridge shows a span whose name is in Turkish capitals" with scenarios {
-  route: Route = [sturdy("Aşağı Köprü", 6), Bridge { name: "AŞAĞI KÖPRÜ", span_m: 20 }]
+  route: Route = [rated("Aşağı Köprü", 6, sturdy), Bridge { name: "AŞAĞI KÖPRÜ", span_m: 20 }]
   expect_report("Aşağı Köprü", Plan { trucks: [rice_lorry()], route }, exit_code: 1, """
     Lorry at Aşağı Köprü: DO NOT CROSS
       axles 5,500 + 9,500 = 15,000 kg, 2.5 m wide
@@ -586,7 +563,10 @@ test "--bridge shows a span whose name is in Turkish capitals" with scenarios {
 }
 
 test "two trucks whose names differ in Turkish case, a tab and a mark are refused" with scenarios {
-  input = json.encode(Plan { trucks: [rice_lorry(), light()], route: [sturdy("Long Bridge", 6)] })
+  input = json.encode(Plan {
+    trucks: [rice_lorry(), light()],
+    route: [rated("Long Bridge", 6, sturdy)],
+  })
     .replace("Lorry", "İzmir 1")
     .replace("Light", `İZMİR\t1\u200e`)
   with_tool(() => {
@@ -596,20 +576,15 @@ test "two trucks whose names differ in Turkish case, a tab and a mark are refuse
 }
 
 test "--bridge names each other bridge that is worse for a truck than its heading" with scenarios {
-  alone = Limits { bending_knm: 400, axle_kg: 12_000, width_m: 3 }
-  normal = Limits { ..alone, axle_kg: 9000 }
-  ford = Bridge { name: "Ford", span_m: 6, rating: Rating { normal, alone } }
+  ford = rated("Ford", 6, limits(400, 9000), sturdy)
   route: Route = [
     ford,
-    sturdy("Long Bridge", 6),
+    rated("Long Bridge", 6, sturdy),
     Bridge { name: "Long Bridge (span 2)", span_m: 20 },
     Bridge { ..ford, name: "Gorge" },
-    Bridge { name: "GORGE", span_m: 8, rating: Rating { normal } },
+    rated("GORGE", 8, limits(400, 9000)),
     Bridge { ..ford, name: "LongBridge" },
-    Bridge {
-      ..highway,
-      rating: Rating { normal: Limits { bending_knm: 600, axle_kg: 13_000, width_m: 3 } },
-    },
+    rated("Highway", 10, limits(600, 13_000)),
   ]
 
   expect_report("Long Bridge", Plan { trucks: [rice_lorry(), light()], route }, exit_code: 0, """

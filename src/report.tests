@@ -3,7 +3,7 @@ import ./checkpoints { assess_at }
 import ./clearance { Goal, assess }
 import ./report_model { expected_report, without_commas }
 import ./reloading { reload }
-import ./samples { crate, deck, girder, lorry, unrated }
+import ./samples { crate, deck, girder, limits, lorry, rated, unrated }
 import ./trucks { Place }
 import ./units { Kilograms, Length }
 
@@ -50,21 +50,17 @@ test "a name can't forge a line" {
   expect report(truck, [unrated()]).lines()[0].ends_with("b: DO NOT CROSS")
 }
 
+const ford_bridge = rated("Ford Bridge", 20, limits(560, 13_000), limits(700, 13_000))
+
 fn convoy_report(convoy: [Truck], bridge: Bridge) -> Text {
   convoy.map(truck => report(truck, [bridge])).join("\n")
-}
-
-fn ford_bridge() -> Bridge {
-  normal = Limits { bending_knm: 560, axle_kg: 13_000, width_m: 3 }
-  rating = Rating { normal, alone: Limits { ..normal, bending_knm: 700 } }
-  Bridge { name: "Ford Bridge", span_m: 20, rating }
 }
 
 test "exactly 20% in front is enough to steer, and a truck with less is told so" {
   rice = lorry([Cargo { name: "rice", count: 120, each_kg: 50, at_m: 4 }])
   exact = Truck { ..rice, name: "Exact", empty_axle_kg: [2000, 2000] }
   under = Truck { ..rice, name: "Just under", empty_axle_kg: [2000, 2001] }
-  expect convoy_report([exact, under], ford_bridge()) == """
+  expect convoy_report([exact, under], ford_bridge) == """
     Exact: CROSS NORMALLY
       axles 2,000 + 8,000 = 10,000 kg, 2.5 m wide
       Ford Bridge: cross normally
@@ -90,8 +86,7 @@ test "both axles of a twin steer count toward a truck's own least share" {
   }
 
   strict = Truck { ..truck, name: "Twin steer, strict", least_front_percent: 36 }
-  rating = Rating { normal: Limits { bending_knm: 1200, axle_kg: 9000, width_m: 3 } }
-  expect convoy_report([truck, strict], Bridge { name: "Gorge", span_m: 24, rating }) == """
+  expect convoy_report([truck, strict], rated("Gorge", 24, limits(1200, 9000))) == """
     Twin steer: CROSS NORMALLY
       axles 3,543 + 3,444 + 6,456 + 6,457 = 19,900 kg, 2.5 m wide
       Gorge: cross normally
@@ -112,7 +107,7 @@ fn tank_and_generator() -> Truck {
 }
 
 test "the advice doesn't lift the weight off the front axle" {
-  expect report(tank_and_generator(), [ford_bridge()]) == """
+  expect report(tank_and_generator(), [ford_bridge]) == """
     Flatbed: CROSS ALONE
       axles 3,050 + 11,850 = 14,900 kg, 2.5 m wide
       Ford Bridge: cross alone
@@ -129,7 +124,7 @@ test "the advice doesn't lift the weight off the front axle" {
 test "with a least share of 0 steering never matters, and with too much no unloading will do" {
   fussy = Truck { ..tank_and_generator(), name: "Fussy", least_front_percent: 67 }
   convoy = [Truck { ..tank_and_generator(), least_front_percent: 0 }, fussy]
-  expect convoy_report(convoy, ford_bridge()) == """
+  expect convoy_report(convoy, ford_bridge) == """
     Flatbed: CROSS ALONE
       axles 3,050 + 11,850 = 14,900 kg, 2.5 m wide
       Ford Bridge: cross alone
@@ -155,9 +150,7 @@ test "a truck that can't steer as it was entered is unloaded until it can" {
   maize = Cargo { name: "maize", count: 30, each_kg: 50, at_m: 1 }
   pump = Cargo { name: "pump", each_kg: 4000, at_m: 5.9 }
   truck = Truck { ..lorry([maize, pump]), name: "Tail-heavy", empty_axle_kg: [2000, 1500] }
-  normal = Limits { bending_knm: 370, axle_kg: 13_000, width_m: 3 }
-  rating = Rating { normal, alone: Limits { ..normal, bending_knm: 400 } }
-  expect report(truck, [Bridge { name: "Long Span", span_m: 20, rating }]) == """
+  expect report(truck, [rated("Long Span", 20, limits(370, 13_000), limits(400, 13_000))]) == """
     Tail-heavy: DO NOT CROSS
       axles 1,225 + 7,775 = 9,000 kg, 2.5 m wide
       too light in front to steer: 1,225 of 9,000 kg is under 20%
@@ -180,9 +173,7 @@ test "a truck that can't steer as it was entered is unloaded until it can" {
 test "steering may take more sacks off than the bridge does" {
   rice = Cargo { name: "rice", count: 150, each_kg: 50, at_m: 4 }
   truck = Truck { ..lorry([rice]), name: "Sacks", empty_axle_kg: [2000, 2000] }
-  normal = Limits { bending_knm: 100, axle_kg: 7500, width_m: 3 }
-  rating = Rating { normal, alone: Limits { ..normal, axle_kg: 9000 } }
-  expect report(truck, [Bridge { name: "Culvert", span_m: 3, rating }]) == """
+  expect report(truck, [rated("Culvert", 3, limits(100, 7500), limits(100, 9000))]) == """
     Sacks: DO NOT CROSS
       axles 2,000 + 9,500 = 11,500 kg, 2.5 m wide
       too light in front to steer: 2,000 of 11,500 kg is under 20%
@@ -206,9 +197,8 @@ test "a truck that is too wide is told that its cargo may be why" {
   tank = Cargo { name: "water tank", each_kg: 900, at_m: 3 }
   wide = Truck { ..lorry([tank]), name: "Wide", width_m: 3.1 }
   wider = Truck { ..lorry([Cargo { ..tank, name: "cabin" }]), name: "Wider", width_m: 3.6 }
-  normal = Limits { bending_knm: 560, axle_kg: 13_000, width_m: 3 }
-  rating = Rating { normal, alone: Limits { ..normal, bending_knm: 700, width_m: 3.5 } }
-  expect convoy_report([wide, wider], Bridge { name: "Bailey", span_m: 20, rating }) == """
+  bailey = rated("Bailey", 20, limits(560, 13_000), limits(700, 13_000, 3.5))
+  expect convoy_report([wide, wider], bailey) == """
     Wide: CROSS ALONE
       axles 3,225 + 2,675 = 5,900 kg, 3.1 m wide
       Bailey: cross alone

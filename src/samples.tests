@@ -1,22 +1,27 @@
 // The trucks, bridges and helpers that several modules' tests share.
 import random
-import ./bridges { Bridge, Limits, Rating, Verdict }
+import ./bridges { BendingLimit, Bridge, Limits, Rating, Verdict }
 import ./clearance { Clearance }
 import ./routes { Route }
-import ./trucks { Cargo, Place, Truck }
-import ./units { Kilograms, KilonewtonMetres, Metres, Position }
+import ./trucks { Cargo, Pieces, Place, Truck }
+import ./units { Kilograms, KilonewtonMetres, Length, Metres, Position }
 
-pub fn crate(kg: Kilograms, at_m: Position) -> Cargo { Cargo { name: "crate", each_kg: kg, at_m } }
+pub fn stack(name: Str, count: Pieces, each_kg: Kilograms, at_m: Position) -> Cargo {
+  Cargo { name, count, each_kg, at_m }
+}
+
+pub fn crate(kg: Kilograms, at_m: Position) -> Cargo { stack("crate", 1, kg, at_m) }
 
 // Two axles 4 m apart, which carry 3,000 and 2,000 kg when it's empty.
-pub fn lorry(take cargo: List<Cargo>) -> Truck {
+pub fn lorry(take cargo: List<Cargo>, name: Str = "lorry", take spare: List<Place> = []) -> Truck {
   Truck {
-    name: "lorry",
+    name,
     width_m: 2.5,
     axle_spacings_m: [4],
     front_axles: 1,
     empty_axle_kg: [3000, 2000],
     cargo,
+    spare,
   }
 }
 
@@ -28,20 +33,25 @@ pub fn overhung() -> Truck { lorry([crate(5000, 0.8), crate(2000, 5)]) }
 
 // An empty lorry with one spare place.
 pub fn flatbed(at_m: Position, kg: Kilograms) -> Truck {
-  Truck { ..lorry([]), name: "flatbed", spare: [Place { at_m, kg }] }
+  lorry([], name: "flatbed", spare: [Place { at_m, kg }])
+}
+
+pub fn limits(bending_knm: BendingLimit, axle_kg: Kilograms, width_m: Length = 3) -> Limits {
+  Limits { bending_knm, axle_kg, width_m }
+}
+
+pub fn rated(name: Str, span_m: Length, normal: Limits, alone: Limits? = none) -> Bridge {
+  Bridge { name, span_m, rating: Rating { normal, alone } }
 }
 
 // Only its axle limits matter.
 pub fn deck(normal_kg: Kilograms, alone_kg: Kilograms) -> Bridge {
-  normal = Limits { bending_knm: 10_000_000, axle_kg: normal_kg, width_m: 4 }
-  rating = Rating { normal, alone: Limits { ..normal, axle_kg: alone_kg } }
-  Bridge { name: "deck", span_m: 4, rating }
+  rated("deck", 4, limits(10_000_000, normal_kg, 4), limits(10_000_000, alone_kg, 4))
 }
 
 // Only its bending limit matters.
 pub fn girder(bending_knm: KilonewtonMetres) -> Bridge {
-  normal = Limits { bending_knm, axle_kg: 1_000_000, width_m: 4 }
-  Bridge { name: "girder", span_m: 20, rating: Rating { normal } }
+  rated("girder", 20, limits(bending_knm, 1_000_000, 4))
 }
 
 pub fn unrated() -> Bridge { Bridge { name: "unrated", span_m: 4 } }
