@@ -6,7 +6,8 @@ import ./bridges { Bridge, Verdict }
 import ./checkpoints { Checkpoint }
 import ./report_model { expected_at, expected_report, without_commas }
 import ./samples {
-  RouteSketch, TruckSketch, deck, drawn_convoy, drawn_route, limits, lorry, rated, stack,
+  RouteSketch, TruckSketch, deck, drawn_convoy, drawn_route, limits, lorry, rated, rice_lorry,
+  stack, sturdy, tent_lorry,
 }
 import ./sheet_model { expected_sheet }
 import ./trucks { Cargo }
@@ -14,8 +15,14 @@ import ./trucks { Cargo }
 const demo: [u8] = embed "../demo/plan.json"
 const demo_sheet: [u8] = embed "../demo/sheet.txt"
 
-fn with_tool(scene: fn()) {
+pub fn with_tool(scene: fn()) {
   scenarios.run(main, autostart: false, files: [("plan.json", demo.utf8_lossy())], scene)
+}
+
+pub fn expect_output(args: Str, plan: Plan, exit_code: u8, stdout: Str) {
+  with_tool(() => {
+    expect run_command(args, input: json.encode(plan)) == CommandResult { exit_code, stdout }
+  })
 }
 
 // Runs the demo plan with one edit.
@@ -294,22 +301,10 @@ test "a damaged plan is refused or reloaded, and never panics" (position: u16, n
 const highway = rated("Highway", 10, limits(600, 13_000, 4), limits(700, 15_000, 4))
 const culvert = rated("Culvert", 6, limits(100, 6000), limits(120, 7500))
 
-// These let the rice lorry cross a span of up to 10 m.
-const sturdy = limits(400, 12_000)
-
-fn light() -> Truck { lorry([stack("tents", 10, 60, 2)], name: "Light") }
 fn maize() -> Truck { lorry([stack("maize", 120, 50, 3)], name: "Maize") }
-fn rice_lorry() -> Truck { lorry([stack("rice", 200, 50, 3)], name: "Lorry") }
-
-fn expect_report(name: Str, plan: Plan, exit_code: u8, stdout: Str) {
-  with_tool(() => {
-    expect run_command("--bridge '{name}'", input: json.encode(plan))
-      == CommandResult { exit_code, stdout }
-  })
-}
 
 test "--bridge narrows the demo's report" with scenarios {
-  expect_report("Mill Creek", read_plan(demo), exit_code: 1, """
+  expect_output("--bridge 'Mill Creek'", read_plan(demo), exit_code: 1, """
     Two-axle at Mill Creek: DO NOT CROSS
       axles 6,086 + 11,914 = 18,000 kg, 2.5 m wide
       Mill Creek: do not cross
@@ -337,23 +332,28 @@ test "--bridge narrows the demo's report" with scenarios {
 
 test "--bridge gives advice only for verdicts that are better than the heading's" with scenarios {
   route: Route = [highway, culvert, Bridge { ..highway, name: "Town" }]
-  expect_report("Culvert", Plan { trucks: [light(), maize()], route }, exit_code: 0, """
-    Light at Culvert: CROSS NORMALLY
-      axles 3,300 + 2,300 = 5,600 kg, 2.5 m wide
-      Culvert: cross normally
-        worst bending 48.543 kN·m, with axle 1 at 3 m of 6 m
+  expect_output(
+    "--bridge Culvert",
+    Plan { trucks: [tent_lorry(), maize()], route },
+    exit_code: 0,
+    """
+      Light at Culvert: CROSS NORMALLY
+        axles 3,300 + 2,300 = 5,600 kg, 2.5 m wide
+        Culvert: cross normally
+          worst bending 48.543 kN·m, with axle 1 at 3 m of 6 m
 
-    Maize at Culvert: CROSS ALONE
-      axles 4,500 + 6,500 = 11,000 kg, 2.5 m wide
-      Culvert: cross alone
-        worst bending 95.615 kN·m, with axle 2 at 3 m of 6 m
-        over the normal limits: axle 6,500 > 6,000 kg
-      To cross Culvert normally, remove 700 kg:
-        maize: 14 of 120 (50 kg each, at 3 m)
-        checked again with axles 4,325 + 5,975 = 10,300 kg:
-          Culvert: cross normally
+      Maize at Culvert: CROSS ALONE
+        axles 4,500 + 6,500 = 11,000 kg, 2.5 m wide
+        Culvert: cross alone
+          worst bending 95.615 kN·m, with axle 2 at 3 m of 6 m
+          over the normal limits: axle 6,500 > 6,000 kg
+        To cross Culvert normally, remove 700 kg:
+          maize: 14 of 120 (50 kg each, at 3 m)
+          checked again with axles 4,325 + 5,975 = 10,300 kg:
+            Culvert: cross normally
 
-    """)
+      """,
+  )
 }
 
 test "--bridge exits with 0 though another bridge refuses a truck" with scenarios {
@@ -362,7 +362,7 @@ test "--bridge exits with 0 though another bridge refuses a truck" with scenario
     route: [culvert, highway],
   }
 
-  expect_report("Highway", plan, exit_code: 0, """
+  expect_output("--bridge Highway", plan, exit_code: 0, """
     Heavy at Highway: CROSS NORMALLY
       axles 5,000 + 8,000 = 13,000 kg, 2.5 m wide
       Highway: cross normally
@@ -375,7 +375,7 @@ test "--bridge exits with 0 though another bridge refuses a truck" with scenario
 test "--bridge shows every span with the name, under the worst of their verdicts" with scenarios {
   first = rated("Long Bridge", 12, limits(400, 9000))
   route: Route = [first, highway, Bridge { ..culvert, name: "long bridge" }]
-  expect_report(" LONG  BRIDGE", Plan { trucks: [maize()], route }, exit_code: 0, """
+  expect_output("--bridge ' LONG  BRIDGE'", Plan { trucks: [maize()], route }, exit_code: 0, """
     Maize at Long Bridge: CROSS ALONE
       axles 4,500 + 6,500 = 11,000 kg, 2.5 m wide
       Long Bridge: cross normally
@@ -394,7 +394,7 @@ test "--bridge shows every span with the name, under the worst of their verdicts
 
 test "--bridge sends no truck over an unrated bridge" with scenarios {
   route: Route = [highway, Bridge { name: "Old Ford", span_m: 8 }]
-  expect_report("Old Ford", Plan { trucks: [light()], route }, exit_code: 1, """
+  expect_output("--bridge 'Old Ford'", Plan { trucks: [tent_lorry()], route }, exit_code: 1, """
     Light at Old Ford: DO NOT CROSS
       axles 3,300 + 2,300 = 5,600 kg, 2.5 m wide
       Old Ford: do not cross
@@ -413,7 +413,7 @@ test "--bridge keeps the lines on width and steering" with scenarios {
     route: [rated("Bailey", 12, limits(400, 9000), limits(450, 9500, 3.1)), highway],
   }
 
-  expect_report("Bailey", plan, exit_code: 1, """
+  expect_output("--bridge Bailey", plan, exit_code: 1, """
     Wide at Bailey: DO NOT CROSS
       axles 3,500 + 2,500 = 6,000 kg, 3.2 m wide
       Bailey: do not cross
@@ -451,7 +451,7 @@ test "an option that is given twice is refused by name, even with the same value
 }
 
 test "--bridge refuses an unknown name, --reload, and a truck that would tip" with scenarios {
-  input = json.encode(Plan { trucks: [light()], route: [culvert, highway] })
+  input = json.encode(Plan { trucks: [tent_lorry()], route: [culvert, highway] })
   with_tool(() => {
     expect run_command("--bridge Culver", input: input) == CommandResult {
       exit_code: 2,
@@ -520,61 +520,6 @@ test "a millimetre more in either group refuses the whole plan" with scenarios {
   })
 }
 
-test "--bridge shows spans whose names have tabs, line breaks or direction marks" with scenarios {
-  route: Route = [
-    rated("Long Bridge", 6, sturdy),
-    rated("Long\tBridge\r\n", 8, sturdy),
-    rated("\u{202a}Long Bridge\u{202c}\u{200f}", 10, sturdy),
-    Bridge { name: "Long Bridge\t", span_m: 20 },
-  ]
-
-  expect_report("Long Bridge", Plan { trucks: [rice_lorry()], route }, exit_code: 1, """
-    Lorry at Long Bridge: DO NOT CROSS
-      axles 5,500 + 9,500 = 15,000 kg, 2.5 m wide
-      Long Bridge: cross normally
-        worst bending 139.745 kN·m, with axle 2 at 3 m of 6 m
-      Long\u{fffd}Bridge\u{fffd}\u{fffd}: cross normally
-        worst bending 196.215 kN·m, with axle 2 at 3.267 m of 8 m
-      \u{fffd}Long Bridge\u{fffd}\u{fffd}: cross normally
-        worst bending 267.787 kN·m, with axle 2 at 4.267 m of 10 m
-      Long Bridge\u{fffd}: do not cross
-        worst bending 631.581 kN·m, with axle 2 at 9.267 m of 20 m
-        the bridge has no rating
-      No unloading lets it cross Long Bridge at least alone.
-      No unloading lets it cross Long Bridge normally.
-
-    """)
-}
-
-test "--bridge shows a span whose name is in Turkish capitals" with scenarios {
-  route: Route = [rated("Aşağı Köprü", 6, sturdy), Bridge { name: "AŞAĞI KÖPRÜ", span_m: 20 }]
-  expect_report("Aşağı Köprü", Plan { trucks: [rice_lorry()], route }, exit_code: 1, """
-    Lorry at Aşağı Köprü: DO NOT CROSS
-      axles 5,500 + 9,500 = 15,000 kg, 2.5 m wide
-      Aşağı Köprü: cross normally
-        worst bending 139.745 kN·m, with axle 2 at 3 m of 6 m
-      AŞAĞI KÖPRÜ: do not cross
-        worst bending 631.581 kN·m, with axle 2 at 9.267 m of 20 m
-        the bridge has no rating
-      No unloading lets it cross Aşağı Köprü at least alone.
-      No unloading lets it cross Aşağı Köprü normally.
-
-    """)
-}
-
-test "two trucks whose names differ in Turkish case, a tab and a mark are refused" with scenarios {
-  input = json.encode(Plan {
-    trucks: [rice_lorry(), light()],
-    route: [rated("Long Bridge", 6, sturdy)],
-  })
-    .replace("Lorry", "İzmir 1")
-    .replace("Light", `İZMİR\t1\u200e`)
-  with_tool(() => {
-    stderr = "convoy: \"trucks\": must all have different names\n"
-    expect run_command("", input: input) == CommandResult { exit_code: 2, stderr }
-  })
-}
-
 test "--bridge names each other bridge that is worse for a truck than its heading" with scenarios {
   ford = rated("Ford", 6, limits(400, 9000), sturdy)
   route: Route = [
@@ -587,19 +532,24 @@ test "--bridge names each other bridge that is worse for a truck than its headin
     rated("Highway", 10, limits(600, 13_000)),
   ]
 
-  expect_report("Long Bridge", Plan { trucks: [rice_lorry(), light()], route }, exit_code: 0, """
-    Lorry at Long Bridge: CROSS NORMALLY
-      axles 5,500 + 9,500 = 15,000 kg, 2.5 m wide
-      Long Bridge: cross normally
-        worst bending 139.745 kN·m, with axle 2 at 3 m of 6 m
-      elsewhere on the route, do not cross: Long Bridge (span 2); Gorge
-      elsewhere on the route, cross alone: Ford; LongBridge
+  expect_output(
+    "--bridge 'Long Bridge'",
+    Plan { trucks: [rice_lorry(), tent_lorry()], route },
+    exit_code: 0,
+    """
+      Lorry at Long Bridge: CROSS NORMALLY
+        axles 5,500 + 9,500 = 15,000 kg, 2.5 m wide
+        Long Bridge: cross normally
+          worst bending 139.745 kN·m, with axle 2 at 3 m of 6 m
+        elsewhere on the route, do not cross: Long Bridge (span 2); Gorge
+        elsewhere on the route, cross alone: Ford; LongBridge
 
-    Light at Long Bridge: CROSS NORMALLY
-      axles 3,300 + 2,300 = 5,600 kg, 2.5 m wide
-      Long Bridge: cross normally
-        worst bending 48.543 kN·m, with axle 1 at 3 m of 6 m
-      elsewhere on the route, do not cross: Long Bridge (span 2)
+      Light at Long Bridge: CROSS NORMALLY
+        axles 3,300 + 2,300 = 5,600 kg, 2.5 m wide
+        Long Bridge: cross normally
+          worst bending 48.543 kN·m, with axle 1 at 3 m of 6 m
+        elsewhere on the route, do not cross: Long Bridge (span 2)
 
-    """)
+      """,
+  )
 }

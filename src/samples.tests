@@ -36,9 +36,15 @@ pub fn flatbed(at_m: Position, kg: Kilograms) -> Truck {
   lorry([], name: "flatbed", spare: [Place { at_m, kg }])
 }
 
+pub fn tent_lorry() -> Truck { lorry([stack("tents", 10, 60, 2)], name: "Light") }
+pub fn rice_lorry() -> Truck { lorry([stack("rice", 200, 50, 3)], name: "Lorry") }
+
 pub fn limits(bending_knm: BendingLimit, axle_kg: Kilograms, width_m: Length = 3) -> Limits {
   Limits { bending_knm, axle_kg, width_m }
 }
+
+// These let the rice lorry cross a span of up to 10 m.
+pub const sturdy = limits(400, 12_000)
 
 pub fn rated(name: Str, span_m: Length, normal: Limits, alone: Limits? = none) -> Bridge {
   Bridge { name, span_m, rating: Rating { normal, alone } }
