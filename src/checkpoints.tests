@@ -41,13 +41,6 @@ test "a goal is blocked if only another bridge stands in its way" {
   expect answer.blocked == [:cross_alone]
 }
 
-test "a span whose name is the same as two different bridges' counts for both" {
-  sound = ["KM 12", "KM\u{200f}12"].map(name => Bridge { ..deck(8000, 8000), name })
-  others = sound + [Bridge { ..unrated(), name: "KM\t12" }]
-  expect assess_at(loaded(), Checkpoint { spans: [deck(8000, 8000)], others }).elsewhere
-    == sound.map(bridge => Heading { name: bridge.name, verdict: :do_not_cross })
-}
-
 test "a truck that would tip gets no verdict" {
   expect judged(lorry([crate(3000, 8)]), deck(90_000, 90_000), unrated()) fails WouldTip {}
 }

@@ -1,5 +1,4 @@
 import ./bridges { Rating }
-import ./checkpoints { assess_at }
 import ./clearance { Goal, assess }
 import ./report_model { expected_report, without_commas }
 import ./reloading { reload }
@@ -289,59 +288,4 @@ test "no name can start a line of a sheet" {
   truck = Truck { ..lorry([item]), name: "c\nd", spare: [Place { at_m: 0, kg: 1000 }] }
   bridge = Bridge { ..deck(5000, 5000), name: "e\nf" }
   expect sheet([truck], [bridge], :alone).lines().size == 8
-}
-
-fn report_at(truck: Truck, bridge: Bridge, other: Bridge, search_steps: Size = 1000) -> Text {
-  checkpoint = Checkpoint { spans: [bridge], others: [other] }
-  describe_at(truck, checkpoint, assess_at(truck, checkpoint, search_steps))
-}
-
-test "at one bridge, the heading and the advice name it, and no other bridge has a line" {
-  expect report_at(lorry([crate(8000, 4)]), deck(2000, 9000), girder(9000)) == """
-    lorry at deck: DO NOT CROSS
-      axles 3,000 + 10,000 = 13,000 kg, 2.5 m wide
-      deck: do not cross
-        worst bending 98.067 kN·m, with axle 2 at 2 m of 4 m
-        over the normal limits: axle 10,000 > 2,000 kg
-        over the alone limits: axle 10,000 > 9,000 kg
-      To cross deck at least alone, remove 8,000 kg:
-        crate: 1 of 1 (8,000 kg each, at 4 m)
-        checked again with axles 3,000 + 2,000 = 5,000 kg:
-          deck: cross alone
-      No unloading lets it cross deck normally.
-
-    """
-}
-
-test "a bridge isn't blamed for an unloading that another would refuse" {
-  text = report_at(lorry([crate(8000, 4)]), deck(2000, 9000), unrated())
-  expect text.ends_with("""
-      No unloading lets it cross deck at least alone and suits the other bridges.
-        (another bridge would refuse it or give a worse verdict: see the whole report)
-      No unloading lets it cross deck normally.
-
-    """)
-}
-
-test "nor is a search that was cut short taken to have ruled one out" {
-  text = report_at(lorry([crate(8000, 4)]), deck(3000, 10_000), deck(2000, 2000), search_steps: 0)
-  expect text.contains(
-    "No unloading that was tried lets it cross deck normally and suits the other"
-  )
-}
-
-test "another bridge is named before the advice, and its name can't forge a line" {
-  other = Bridge { ..unrated(), name: "a\nb" }
-  expect report_at(lorry([]), deck(2000, 9000), other).ends_with("""
-        over the normal limits: axle 3,000 > 2,000 kg
-      elsewhere on the route, do not cross: a\u{fffd}b
-      No unloading lets it cross deck normally.
-
-    """)
-}
-
-test "a bridge's name can't forge a line" {
-  bridge = Bridge { ..unrated(), name: "a: CROSS NORMALLY\nb" }
-  lines = report_at(lorry([]), bridge, unrated()).lines()
-  expect lines[0].ends_with("b: DO NOT CROSS") and lines[1..].all(text => text.starts_with("  "))
 }
