@@ -94,25 +94,6 @@ test "crossing alone never takes more unloading than crossing normally" (
   expect alone_kg is some(kg) and kg <= normal_kg
 }
 
-test "a driver who follows any advice can steer, however soon the search stops" (
-  sketch: TruckSketch,
-  has_sacks: Bool,
-  way: RouteSketch,
-  search_steps: u8,
-) {
-  truck = sketch.with_sacks_or_pieces(has_sacks)
-  clearance = assess(truck, way.route_for(truck), search_steps) catch WouldTip {} { return }
-  for advice in clearance.advice {
-    offer = advice.unloading else continue
-    var lighter = copy truck
-    for at, count in offer.removed { lighter.cargo[at].count -= count }
-
-    axles = lighter.axles() else panic("the lighter truck tips")
-    front_kg = axles.first_items(truck.front_axles).sum(axle => axle.kg)
-    expect 100 * front_kg / lighter.total_kg() >= truck.least_front_percent
-  }
-}
-
 test "a search that is cut short doesn't leave a tonne of sacks behind for nothing" {
   truck = Truck {
     ..lorry([

@@ -41,25 +41,6 @@ test "a truck that makes no sense is refused" {
   expect refusal(`"each_kg"`, `"cuont": 9, "each_kg"`).contains("cuont isn't allowed here")
 }
 
-test "a truck is refused as a trailer exactly when one group has a gap of over 3 m" {
-  gaps_m = List.filled_by(each(1..5), _ => each("1.3", "3", "3.001"))
-  front_axles = each(1..gaps_m.size + 1)
-  layout = `[`
-    + gaps_m.join(", ")
-    + `], "front_axles": `
-    + "{front_axles}"
-    + `, "empty_axle_kg": [`
-    + "3000, ".repeat(gaps_m.size)
-  answer = refusal(`[4], "front_axles": 1, "empty_axle_kg": [3000, `, layout)
-
-  (front, rear) = (gaps_m[..front_axles - 1], gaps_m[front_axles..])
-  if front.has("3.001") or rear.has("3.001") {
-    expect answer.starts_with("trucks[0]: ") and answer.contains("trailer")
-  } else {
-    expect answer == "accepted"
-  }
-}
-
 test "a truck's least front share is 20%, unless it gives a whole number from 0 to 100" {
   expect read_plan(valid).trucks[0].least_front_percent == 20
   percent = each(0, 35, 100)

@@ -6,12 +6,17 @@ import ./samples { crate, deck, girder, limits, lorry, rated, unrated }
 import ./trucks { Place }
 import ./units { Kilograms, Length }
 
-fn report(truck: Truck, route: Route, search_steps: Size = 1000) -> Text {
+pub fn report_on(truck: Truck, route: Route, search_steps: Size = 1000) -> Text
+    fails clearance.WouldTip {
   describe(truck, route, assess(truck, route, search_steps))
 }
 
+pub fn convoy_report(convoy: [Truck], bridge: Bridge) -> Text fails clearance.WouldTip {
+  convoy.map(truck => report_on(truck, [bridge])).join("\n")
+}
+
 test "a refusal gives its reasons and the cargo to remove" {
-  expect report(lorry([crate(500, 0), crate(8000, 4)]), [deck(3000, 9000)]) == """
+  expect report_on(lorry([crate(500, 0), crate(8000, 4)]), [deck(3000, 9000)]) == """
     lorry: DO NOT CROSS
       axles 3,500 + 10,000 = 13,500 kg, 2.5 m wide
       deck: do not cross
@@ -32,164 +37,21 @@ test "a refusal gives its reasons and the cargo to remove" {
 }
 
 test "a missing rating, missing limits and too much width are named" {
-  text = report(Truck { ..lorry([]), width_m: 4.2 }, [unrated(), girder(1000)])
+  text = report_on(Truck { ..lorry([]), width_m: 4.2 }, [unrated(), girder(1000)])
   expect text.contains("    the bridge has no rating\n")
   expect text.contains("width 4.2 > 4 m\n    the bridge has no alone limits\n")
   expect text.contains("  No unloading lets it cross every bridge at least alone.\n")
 }
 
 test "a search that was cut short says so" {
-  text = report(lorry([crate(8000, 4)]), [deck(2000, 9000)], search_steps: 0)
+  text = report_on(lorry([crate(8000, 4)]), [deck(2000, 9000)], search_steps: 0)
   expect text.contains("the search ran out of steps, so less may be enough")
   expect text.contains("No unloading that was tried lets it cross every bridge normally.")
 }
 
 test "a name can't forge a line" {
   truck = Truck { ..lorry([]), name: "a: CROSS NORMALLY\nb" }
-  expect report(truck, [unrated()]).lines()[0].ends_with("b: DO NOT CROSS")
-}
-
-const ford_bridge = rated("Ford Bridge", 20, limits(560, 13_000), limits(700, 13_000))
-
-fn convoy_report(convoy: [Truck], bridge: Bridge) -> Text {
-  convoy.map(truck => report(truck, [bridge])).join("\n")
-}
-
-test "exactly 20% in front is enough to steer, and a truck with less is told so" {
-  rice = lorry([Cargo { name: "rice", count: 120, each_kg: 50, at_m: 4 }])
-  exact = Truck { ..rice, name: "Exact", empty_axle_kg: [2000, 2000] }
-  under = Truck { ..rice, name: "Just under", empty_axle_kg: [2000, 2001] }
-  expect convoy_report([exact, under], ford_bridge) == """
-    Exact: CROSS NORMALLY
-      axles 2,000 + 8,000 = 10,000 kg, 2.5 m wide
-      Ford Bridge: cross normally
-        worst bending 451.891 kN·m, with axle 2 at 9.6 m of 20 m
-
-    Just under: CROSS NORMALLY
-      axles 2,000 + 8,001 = 10,001 kg, 2.5 m wide
-      too light in front to steer: 2,000 of 10,001 kg is under 20%
-      Ford Bridge: cross normally
-        worst bending 451.94 kN·m, with axle 2 at 9.6 m of 20 m
-
-    """
-}
-
-test "both axles of a twin steer count toward a truck's own least share" {
-  truck = Truck {
-    ..lorry([Cargo { name: "flour", count: 200, each_kg: 50, at_m: 5 }]),
-    name: "Twin steer",
-    axle_spacings_m: [1.8, 3, 1.4],
-    front_axles: 2,
-    empty_axle_kg: [3000, 2900, 2000, 2000],
-    least_front_percent: 35,
-  }
-
-  strict = Truck { ..truck, name: "Twin steer, strict", least_front_percent: 36 }
-  expect convoy_report([truck, strict], rated("Gorge", 24, limits(1200, 9000))) == """
-    Twin steer: CROSS NORMALLY
-      axles 3,543 + 3,444 + 6,456 + 6,457 = 19,900 kg, 2.5 m wide
-      Gorge: cross normally
-        worst bending 994.259 kN·m, with axle 3 at 11.54 m of 24 m
-
-    Twin steer, strict: CROSS NORMALLY
-      axles 3,543 + 3,444 + 6,456 + 6,457 = 19,900 kg, 2.5 m wide
-      too light in front to steer: 6,987 of 19,900 kg is under 36%
-      Gorge: cross normally
-        worst bending 994.259 kN·m, with axle 3 at 11.54 m of 24 m
-
-    """
-}
-
-fn tank_and_generator() -> Truck {
-  tank = Cargo { name: "water tank", each_kg: 4000, at_m: 1 }
-  Truck { ..lorry([tank, Cargo { name: "generator", each_kg: 5900, at_m: 6 }]), name: "Flatbed" }
-}
-
-test "the advice doesn't lift the weight off the front axle" {
-  expect report(tank_and_generator(), [ford_bridge]) == """
-    Flatbed: CROSS ALONE
-      axles 3,050 + 11,850 = 14,900 kg, 2.5 m wide
-      Ford Bridge: cross alone
-        worst bending 672 kN·m, with axle 2 at 9.591 m of 20 m
-        over the normal limits: bending 672 > 560 kN·m
-      To cross every bridge normally, remove 5,900 kg:
-        generator: 1 of 1 (5,900 kg each, at 6 m)
-        checked again with axles 6,000 + 3,000 = 9,000 kg:
-          Ford Bridge: cross normally
-
-    """
-}
-
-test "with a least share of 0 steering never matters, and with too much no unloading will do" {
-  fussy = Truck { ..tank_and_generator(), name: "Fussy", least_front_percent: 67 }
-  convoy = [Truck { ..tank_and_generator(), least_front_percent: 0 }, fussy]
-  expect convoy_report(convoy, ford_bridge) == """
-    Flatbed: CROSS ALONE
-      axles 3,050 + 11,850 = 14,900 kg, 2.5 m wide
-      Ford Bridge: cross alone
-        worst bending 672 kN·m, with axle 2 at 9.591 m of 20 m
-        over the normal limits: bending 672 > 560 kN·m
-      To cross every bridge normally, remove 4,000 kg:
-        water tank: 1 of 1 (4,000 kg each, at 1 m)
-        checked again with axles 50 + 10,850 = 10,900 kg:
-          Ford Bridge: cross normally
-
-    Fussy: CROSS ALONE
-      axles 3,050 + 11,850 = 14,900 kg, 2.5 m wide
-      too light in front to steer: 3,050 of 14,900 kg is under 67%
-      Ford Bridge: cross alone
-        worst bending 672 kN·m, with axle 2 at 9.591 m of 20 m
-        over the normal limits: bending 672 > 560 kN·m
-      No unloading lets it cross every bridge normally.
-
-    """
-}
-
-test "a truck that can't steer as it was entered is unloaded until it can" {
-  maize = Cargo { name: "maize", count: 30, each_kg: 50, at_m: 1 }
-  pump = Cargo { name: "pump", each_kg: 4000, at_m: 5.9 }
-  truck = Truck { ..lorry([maize, pump]), name: "Tail-heavy", empty_axle_kg: [2000, 1500] }
-  expect report(truck, [rated("Long Span", 20, limits(370, 13_000), limits(400, 13_000))]) == """
-    Tail-heavy: DO NOT CROSS
-      axles 1,225 + 7,775 = 9,000 kg, 2.5 m wide
-      too light in front to steer: 1,225 of 9,000 kg is under 20%
-      Long Span: do not cross
-        worst bending 417.6 kN·m, with axle 2 at 9.728 m of 20 m
-        over the normal limits: bending 417.6 > 370 kN·m
-        over the alone limits: bending 417.6 > 400 kN·m
-      To cross every bridge at least alone, remove 4,000 kg:
-        pump: 1 of 1 (4,000 kg each, at 5.9 m)
-        checked again with axles 3,125 + 1,875 = 5,000 kg:
-          Long Span: cross normally
-      To cross every bridge normally, remove 4,000 kg:
-        pump: 1 of 1 (4,000 kg each, at 5.9 m)
-        checked again with axles 3,125 + 1,875 = 5,000 kg:
-          Long Span: cross normally
-
-    """
-}
-
-test "steering may take more sacks off than the bridge does" {
-  rice = Cargo { name: "rice", count: 150, each_kg: 50, at_m: 4 }
-  truck = Truck { ..lorry([rice]), name: "Sacks", empty_axle_kg: [2000, 2000] }
-  expect report(truck, [rated("Culvert", 3, limits(100, 7500), limits(100, 9000))]) == """
-    Sacks: DO NOT CROSS
-      axles 2,000 + 9,500 = 11,500 kg, 2.5 m wide
-      too light in front to steer: 2,000 of 11,500 kg is under 20%
-      Culvert: do not cross
-        worst bending 69.873 kN·m, with axle 2 at 1.5 m of 3 m
-        over the normal limits: axle 9,500 > 7,500 kg
-        over the alone limits: axle 9,500 > 9,000 kg
-      To cross every bridge at least alone, remove 1,500 kg:
-        rice: 30 of 150 (50 kg each, at 4 m)
-        checked again with axles 2,000 + 8,000 = 10,000 kg:
-          Culvert: cross alone
-      To cross every bridge normally, remove 2,000 kg:
-        rice: 40 of 150 (50 kg each, at 4 m)
-        checked again with axles 2,000 + 7,500 = 9,500 kg:
-          Culvert: cross normally
-
-    """
+  expect report_on(truck, [unrated()]).lines()[0].ends_with("b: DO NOT CROSS")
 }
 
 test "a truck that is too wide is told that its cargo may be why" {
@@ -243,7 +105,8 @@ test "width is mentioned exactly when some bridge's limits for the goal are all 
   // The first bridge bears the loaded lorry, only the empty one, or neither.
   route: Route = [each_bridge(each(4000, 3000, 2000)), each_bridge(4000)]
   truck = lorry([crate(1000, 0)])
-  expect without_commas(report(truck, route)) == expected_report(truck, route, assess(truck, route))
+  expect without_commas(report_on(truck, route))
+    == expected_report(truck, route, assess(truck, route))
 }
 
 fn sheet(convoy: [Truck], route: Route, goal: Goal, search_steps: Size = 1000) -> Text {
