@@ -7,7 +7,6 @@ import ./samples {
   RouteSketch, TruckSketch, deck, drawn_convoy, drawn_route, limits, lorry, rated, rice_lorry,
   stack, sturdy, tent_lorry,
 }
-import ./sheet_model { expected_sheet }
 import ./trucks { Cargo }
 
 pub const demo: [u8] = embed "../demo/plan.json"
@@ -148,27 +147,6 @@ test "the report and the exit code are those of each truck's assessment" (
 
     expect without_commas(run.stdout) == sections.join("\n")
     expect run.exit_code == exit_code and run.stderr == ""
-  })
-}
-
-test "the sheet and the exit code are those of placing one piece at a time" (seed: u64)
-    with scenarios {
-  with_tool(() => {
-    var rng = random.new(seed)
-    for _ in 0..5 {
-      (convoy, route) = (drawn_convoy(edit rng), drawn_route(edit rng))
-      (goal, search_steps) = (Goal.all[rng.below(2)], [3, 1000][rng.below(2)])
-      input = json.encode(Plan { trucks: convoy, route })
-      run = run_command("--reload {goal.name} --search-steps {search_steps}", input: input)
-      if convoy.any(truck => truck.axles() is none) {
-        expect run.exit_code == 2 and run.stdout == ""
-        continue
-      }
-
-      expected = expected_sheet(convoy, route, goal, search_steps)
-      expect without_commas(run.stdout) == expected.text
-      expect run.exit_code == expected.exit_code and run.stderr == ""
-    }
   })
 }
 

@@ -1,9 +1,7 @@
 import ./bridges { Rating }
-import ./clearance { Goal, assess }
+import ./clearance { assess }
 import ./report_model { expected_report, without_commas }
-import ./reloading { reload }
 import ./samples { crate, deck, girder, limits, lorry, rated, unrated }
-import ./trucks { Place }
 import ./units { Kilograms, Length }
 
 pub fn report_on(truck: Truck, route: Route, search_steps: Size = 1000) -> Text
@@ -107,48 +105,4 @@ test "width is mentioned exactly when some bridge's limits for the goal are all 
   truck = lorry([crate(1000, 0)])
   expect without_commas(report_on(truck, route))
     == expected_report(truck, route, assess(truck, route))
-}
-
-fn sheet(convoy: [Truck], route: Route, goal: Goal, search_steps: Size = 1000) -> Text {
-  describe_sheet(convoy, route, reload(convoy, route, goal, search_steps))
-}
-
-test "a sheet says that the search ran out of steps between what comes off and what goes on" {
-  item = Cargo { ..crate(1, 4), count: 6000, urgent: true }
-  heavy = Truck { ..lorry([item]), name: "flatbed", spare: [Place { at_m: 0, kg: 1000 }] }
-  expect sheet([heavy, lorry([])], [deck(4500, 5000)], :alone, search_steps: 0) == """
-    flatbed: CROSS ALONE once reloaded
-      take off crate: 3000 of 6000 (1 kg each, at 4 m)
-      (the search ran out of steps, so less may be enough)
-      put on crate: 1000 at 0 m (1 kg each, from flatbed at 4 m)
-      checked again with axles 4,000 + 5,000 = 9,000 kg, 2.5 m wide:
-        deck: cross alone
-
-    lorry: CROSS NORMALLY as it is
-      checked again with axles 3,000 + 2,000 = 5,000 kg, 2.5 m wide:
-        deck: cross normally
-
-    Cargo: 4,000 of 6,000 kg goes, and 2,000 kg is left behind
-      crate: 2000 (1 kg each, from flatbed at 4 m) URGENT
-
-    """
-}
-
-test "a truck that stays behind after a search that was cut short isn't said to be hopeless" {
-  empty = Cargo { ..crate(100, 2), count: 0 }
-  expect sheet([lorry([empty, crate(100, 2)])], [deck(2000, 2000)], :normally, 0) == """
-    lorry: STAYS BEHIND
-      No unloading that was tried lets it cross every bridge normally.
-
-    Cargo: 0 of 100 kg goes, and 100 kg is left behind
-      crate: 1 (100 kg each, from lorry at 2 m)
-
-    """
-}
-
-test "no name can start a line of a sheet" {
-  item = Cargo { ..crate(1000, 4), name: "a\nb", count: 6 }
-  truck = Truck { ..lorry([item]), name: "c\nd", spare: [Place { at_m: 0, kg: 1000 }] }
-  bridge = Bridge { ..deck(5000, 5000), name: "e\nf" }
-  expect sheet([truck], [bridge], :alone).lines().size == 8
 }

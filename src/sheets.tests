@@ -1,18 +1,31 @@
-// The owner's worked examples of reloading. The demo plan is another, in main.tests.
+// The loading sheet that --reload prints.
+import json
+import random
+import server/scenarios { run_command }
 import ./bridges { Bridge }
-import ./clearance { Goal }
+import ./clearance { Goal, default_search_steps }
+import ./main { with_tool }
+import ./plans { Plan }
 import ./reloading { reload }
 import ./report { describe_sheet }
+import ./report_model { without_commas }
 import ./routes { Route }
-import ./samples { limits, lorry, rated, stack }
+import ./samples { crate, deck, drawn_convoy, drawn_route, limits, lorry, rated, stack }
+import ./sheet_model { expected_sheet }
 import ./trucks { Cargo, Place, Truck }
 import ./units { Kilograms, Position }
 
 fn urgent(cargo: Cargo) -> Cargo { Cargo { ..cargo, urgent: true } }
 fn place(at_m: Position, kg: Kilograms) -> Place { Place { at_m, kg } }
 
-fn sheet(convoy: [Truck], route: Route, goal: Goal, all_go: Bool) -> Text {
-  answer = reload(convoy, route, goal)
+fn sheet(
+  convoy: [Truck],
+  route: Route,
+  goal: Goal,
+  all_go: Bool,
+  search_steps: Size = default_search_steps,
+) -> Text {
+  answer = reload(convoy, route, goal, search_steps)
   expect answer.leaves_nothing() == all_go
   describe_sheet(convoy, route, answer)
 }
@@ -227,4 +240,67 @@ test "an unrated bridge keeps everything behind" {
       vaccines: 3 (20 kg each, from A at 2 m) URGENT
 
     """
+}
+
+test "a sheet says that the search ran out of steps between what comes off and what goes on" {
+  item = Cargo { ..crate(1, 4), count: 6000, urgent: true }
+  heavy = Truck { ..lorry([item]), name: "flatbed", spare: [Place { at_m: 0, kg: 1000 }] }
+  expect sheet([heavy, lorry([])], [deck(4500, 5000)], :alone, all_go: false, search_steps: 0)
+    == """
+      flatbed: CROSS ALONE once reloaded
+        take off crate: 3000 of 6000 (1 kg each, at 4 m)
+        (the search ran out of steps, so less may be enough)
+        put on crate: 1000 at 0 m (1 kg each, from flatbed at 4 m)
+        checked again with axles 4,000 + 5,000 = 9,000 kg, 2.5 m wide:
+          deck: cross alone
+
+      lorry: CROSS NORMALLY as it is
+        checked again with axles 3,000 + 2,000 = 5,000 kg, 2.5 m wide:
+          deck: cross normally
+
+      Cargo: 4,000 of 6,000 kg goes, and 2,000 kg is left behind
+        crate: 2000 (1 kg each, from flatbed at 4 m) URGENT
+
+      """
+}
+
+test "a truck that stays behind after a search that was cut short isn't said to be hopeless" {
+  empty = Cargo { ..crate(100, 2), count: 0 }
+  truck = lorry([empty, crate(100, 2)])
+  expect sheet([truck], [deck(2000, 2000)], :normally, all_go: false, search_steps: 0) == """
+    lorry: STAYS BEHIND
+      No unloading that was tried lets it cross every bridge normally.
+
+    Cargo: 0 of 100 kg goes, and 100 kg is left behind
+      crate: 1 (100 kg each, from lorry at 2 m)
+
+    """
+}
+
+test "no name can start a line of a sheet" {
+  item = Cargo { ..crate(1000, 4), name: "a\nb", count: 6 }
+  truck = Truck { ..lorry([item]), name: "c\nd", spare: [Place { at_m: 0, kg: 1000 }] }
+  bridge = Bridge { ..deck(5000, 5000), name: "e\nf" }
+  expect sheet([truck], [bridge], :alone, all_go: false, search_steps: 1000).lines().size == 8
+}
+
+test "the sheet and the exit code are those of placing one piece at a time" (seed: u64)
+    with scenarios {
+  with_tool(() => {
+    var rng = random.new(seed)
+    for _ in 0..5 {
+      (convoy, route) = (drawn_convoy(edit rng), drawn_route(edit rng))
+      (goal, search_steps) = (Goal.all[rng.below(2)], [3, 1000][rng.below(2)])
+      input = json.encode(Plan { trucks: convoy, route })
+      run = run_command("--reload {goal.name} --search-steps {search_steps}", input: input)
+      if convoy.any(truck => truck.axles() is none) {
+        expect run.exit_code == 2 and run.stdout == ""
+        continue
+      }
+
+      expected = expected_sheet(convoy, route, goal, search_steps)
+      expect without_commas(run.stdout) == expected.text
+      expect run.exit_code == expected.exit_code and run.stderr == ""
+    }
+  })
 }
