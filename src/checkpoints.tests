@@ -1,7 +1,6 @@
 import ./samples {
   RouteSketch, TruckSketch, crate, deck, girder, kg_to_remove, loaded, lorry, overhung, unrated,
 }
-import ./trucks { Cargo }
 
 fn judged(
   truck: Truck,

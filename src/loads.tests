@@ -1,5 +1,4 @@
 import ./samples { crate, deck, flatbed, girder, limits, lorry, rated }
-import ./trucks { Place }
 
 // Puts some of a lorry's 500 kg crates on the truck's first place.
 fn with_crates(truck: Truck, count: Pieces, route: Route, goal: Verdict = :cross_alone) -> Load? {

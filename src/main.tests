@@ -1,13 +1,8 @@
-// These tests run the real main on a simulated machine.
+// The command's options and exit codes. The helpers here run the real main on a simulated machine,
+// for other subjects' tests too.
 import json
-import random
 import server/scenarios { CommandResult, run_command, start_command }
-import ./report_model { expected_report, without_commas }
-import ./samples {
-  RouteSketch, TruckSketch, deck, drawn_convoy, drawn_route, limits, lorry, rated, rice_lorry,
-  stack, sturdy, tent_lorry,
-}
-import ./trucks { Cargo }
+import ./samples { limits, rated, rice_lorry, sturdy }
 
 pub const demo: [u8] = embed "../demo/plan.json"
 const demo_sheet: [u8] = embed "../demo/sheet.txt"
@@ -43,21 +38,6 @@ test "exits with 0 if all may cross, even alone" with scenarios {
   })
 }
 
-test "--search-steps limits the search" with scenarios {
-  with_tool(() => {
-    expect not run_command("plan.json").stdout.contains("ran out of steps")
-    expect run_command("plan.json --search-steps 1").stdout.contains("ran out of steps")
-  })
-}
-
-test "spare places and urgent cargo don't change the report" with scenarios {
-  with_tool(() => {
-    plain = run_command("plan.json")
-    expect run_edited(`[{"at_m": 2.0, "kg": 1500}]`, "[]") == plain
-    expect run_edited(`"each_kg": 900`, `"urgent": true, "each_kg": 900`) == plain
-  })
-}
-
 test "exits with 2, and gives no verdicts, if the plan is refused" with scenarios {
   with_tool(() => {
     expect run_command("x")
@@ -71,6 +51,22 @@ test "exits with 2, and gives no verdicts, if the plan is refused" with scenario
       exit_code: 2,
       stderr: "convoy: Three-axle: its cargo would lift an axle off the road\n",
     }
+  })
+}
+
+test "exits with 3 if the output is lost" with scenarios {
+  with_tool(() => {
+    process =
+      start_command(each("plan.json", "plan.json --reload alone", "plan.json --bridge Gorge"))
+    process.close_output()
+    expect process.wait_for_exit(1m) == 3
+  })
+}
+
+test "--search-steps limits the search" with scenarios {
+  with_tool(() => {
+    expect not run_command("plan.json").stdout.contains("ran out of steps")
+    expect run_command("plan.json --search-steps 1").stdout.contains("ran out of steps")
   })
 }
 
@@ -104,85 +100,6 @@ test "--reload refuses a truck that would tip, and over a million pieces" with s
       == CommandResult { exit_code: 2, stderr: "convoy: can't reload more than 1,000,000 pieces\n" }
     expect run_edited(from, to).exit_code == 1
   })
-}
-
-test "exits with 3 if the output is lost" with scenarios {
-  with_tool(() => {
-    process =
-      start_command(each("plan.json", "plan.json --reload alone", "plan.json --bridge Gorge"))
-    process.close_output()
-    expect process.wait_for_exit(1m) == 3
-  })
-}
-
-test "the report and the exit code are those of each truck's assessment" (
-  first: TruckSketch,
-  others: List<TruckSketch>,
-  has_sacks: Bool,
-  way: RouteSketch,
-  search_steps: u8,
-) with scenarios {
-  var convoy = List<Truck>()
-  for at, sketch in others.first_items(2) + [first] {
-    truck = sketch.first_items(5).with_sacks_or_pieces(has_sacks)
-    convoy.push(Truck { ..truck, name: "truck {at}" })
-  }
-
-  route = way.route_for(convoy[convoy.size / 2])
-  with_tool(() => {
-    input = json.encode(Plan { trucks: convoy, route })
-    run = run_command("--search-steps {search_steps}", input: input)
-    if convoy.first_where(truck => truck.axles() is none) is some(tipped) {
-      stderr = "convoy: {tipped.name}: its cargo would lift an axle off the road\n"
-      expect run == CommandResult { exit_code: 2, stderr }
-      return
-    }
-
-    var sections = List<Text>(), exit_code = 0
-    for truck in convoy {
-      answer = assess(truck, route, search_steps)
-      sections.push(expected_report(truck, route, answer))
-      if answer.trip.crossings.any(crossing => crossing.verdict == :do_not_cross) { exit_code = 1 }
-    }
-
-    expect without_commas(run.stdout) == sections.join("\n")
-    expect run.exit_code == exit_code and run.stderr == ""
-  })
-}
-
-test "no drawn plan's report depends on its spare places or its urgent cargo" (seed: u64)
-    with scenarios {
-  var rng = random.new(seed)
-  (convoy, route) = (drawn_convoy(edit rng), drawn_route(edit rng))
-  plain = convoy.map(truck => Truck {
-    ..truck,
-    cargo: truck.cargo.map(item => Cargo { ..item, urgent: false }),
-    spare: [],
-  })
-
-  with_tool(() => {
-    expect run_command("", input: json.encode(Plan { trucks: convoy, route }))
-      == run_command("", input: json.encode(Plan { trucks: plain, route }))
-  })
-}
-
-test "a damaged plan is refused or judged, and never panics" (position: u16, new_byte: u8?) {
-  var source = copy demo
-  at = Int(position) % source.size
-  if new_byte is some(byte) { source[at] = byte } else { source.truncate(at) }
-  plan = read_plan(source) catch _ { return }
-  for truck in plan.trucks {
-    answer = assess(truck, plan.route) catch _ { continue }
-    _ = report.describe(truck, plan.route, answer)
-  }
-}
-
-test "a damaged plan is refused or reloaded, and never panics" (position: u16, new_byte: u8) {
-  var source = copy demo
-  source[Int(position) % source.size] = new_byte
-  plan = read_plan(source) catch _ { return }
-  sheet = reload(plan.trucks, plan.route, :normally, search_steps: 1000) catch _ { return }
-  _ = report.describe_sheet(plan.trucks, plan.route, sheet)
 }
 
 test "an option that is given twice is refused by name, even with the same value" with scenarios {

@@ -1,3 +1,7 @@
+import ./clearance { assess }
+import ./main { demo }
+import ./reloading { reload }
+import ./report
 import ./samples { crate, lorry }
 import ./trucks { Place }
 
@@ -92,4 +96,23 @@ test "a plan needs a bridge, and trucks that can be told apart" {
   expect refusal(truck_json, "") == "trucks: must have at least one truck"
   expect refusal(truck_json, "{truck_json}, {truck_json}")
     == "trucks: must all have different names"
+}
+
+test "a damaged plan is refused or judged, and never panics" (position: u16, new_byte: u8?) {
+  var source = copy demo
+  at = Int(position) % source.size
+  if new_byte is some(byte) { source[at] = byte } else { source.truncate(at) }
+  plan = read_plan(source) catch _ { return }
+  for truck in plan.trucks {
+    answer = assess(truck, plan.route) catch _ { continue }
+    _ = report.describe(truck, plan.route, answer)
+  }
+}
+
+test "a damaged plan is refused or reloaded, and never panics" (position: u16, new_byte: u8) {
+  var source = copy demo
+  source[Int(position) % source.size] = new_byte
+  plan = read_plan(source) catch _ { return }
+  sheet = reload(plan.trucks, plan.route, :normally, search_steps: 1000) catch _ { return }
+  _ = report.describe_sheet(plan.trucks, plan.route, sheet)
 }

@@ -1,5 +1,5 @@
 import ./samples { crate, deck, flatbed, girder, loaded, lorry, unrated }
-import ./trucks { Cargo, Pieces, Place }
+import ./trucks { Cargo, Place }
 import ./units { Kilograms, Length, Position }
 
 test "what comes off one truck goes on another, and the rest is left behind" {

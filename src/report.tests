@@ -1,15 +1,23 @@
+// The report on a whole route.
+import json
+import random
+import server/scenarios { CommandResult, run_command }
 import ./bridges { Rating }
-import ./clearance { assess }
+import ./clearance { WouldTip, assess }
+import ./main { run_edited, with_tool }
+import ./plans { Plan }
 import ./report_model { expected_report, without_commas }
-import ./samples { crate, deck, girder, limits, lorry, rated, unrated }
+import ./samples {
+  RouteSketch, TruckSketch, crate, deck, drawn_convoy, drawn_route, girder, limits, lorry, rated,
+  unrated,
+}
 import ./units { Kilograms, Length }
 
-pub fn report_on(truck: Truck, route: Route, search_steps: Size = 1000) -> Text
-    fails clearance.WouldTip {
+pub fn report_on(truck: Truck, route: Route, search_steps: Size = 1000) -> Text fails WouldTip {
   describe(truck, route, assess(truck, route, search_steps))
 }
 
-pub fn convoy_report(convoy: [Truck], bridge: Bridge) -> Text fails clearance.WouldTip {
+pub fn convoy_report(convoy: [Truck], bridge: Bridge) -> Text fails WouldTip {
   convoy.map(truck => report_on(truck, [bridge])).join("\n")
 }
 
@@ -105,4 +113,63 @@ test "width is mentioned exactly when some bridge's limits for the goal are all 
   truck = lorry([crate(1000, 0)])
   expect without_commas(report_on(truck, route))
     == expected_report(truck, route, assess(truck, route))
+}
+
+test "the report and the exit code are those of each truck's assessment" (
+  first: TruckSketch,
+  others: List<TruckSketch>,
+  has_sacks: Bool,
+  way: RouteSketch,
+  search_steps: u8,
+) with scenarios {
+  var convoy = List<Truck>()
+  for at, sketch in others.first_items(2) + [first] {
+    truck = sketch.first_items(5).with_sacks_or_pieces(has_sacks)
+    convoy.push(Truck { ..truck, name: "truck {at}" })
+  }
+
+  route = way.route_for(convoy[convoy.size / 2])
+  with_tool(() => {
+    input = json.encode(Plan { trucks: convoy, route })
+    run = run_command("--search-steps {search_steps}", input: input)
+    if convoy.first_where(truck => truck.axles() is none) is some(tipped) {
+      stderr = "convoy: {tipped.name}: its cargo would lift an axle off the road\n"
+      expect run == CommandResult { exit_code: 2, stderr }
+      return
+    }
+
+    var sections = List<Text>(), exit_code = 0
+    for truck in convoy {
+      answer = assess(truck, route, search_steps)
+      sections.push(expected_report(truck, route, answer))
+      if answer.trip.crossings.any(crossing => crossing.verdict == :do_not_cross) { exit_code = 1 }
+    }
+
+    expect without_commas(run.stdout) == sections.join("\n")
+    expect run.exit_code == exit_code and run.stderr == ""
+  })
+}
+
+test "spare places and urgent cargo don't change the report" with scenarios {
+  with_tool(() => {
+    plain = run_command("plan.json")
+    expect run_edited(`[{"at_m": 2.0, "kg": 1500}]`, "[]") == plain
+    expect run_edited(`"each_kg": 900`, `"urgent": true, "each_kg": 900`) == plain
+  })
+}
+
+test "no drawn plan's report depends on its spare places or its urgent cargo" (seed: u64)
+    with scenarios {
+  var rng = random.new(seed)
+  (convoy, route) = (drawn_convoy(edit rng), drawn_route(edit rng))
+  plain = convoy.map(truck => Truck {
+    ..truck,
+    cargo: truck.cargo.map(item => Cargo { ..item, urgent: false }),
+    spare: [],
+  })
+
+  with_tool(() => {
+    expect run_command("", input: json.encode(Plan { trucks: convoy, route }))
+      == run_command("", input: json.encode(Plan { trucks: plain, route }))
+  })
 }

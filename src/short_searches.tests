@@ -1,13 +1,13 @@
-// Builds a route around a part of a truck's cargo, so that an unloading is known to be enough, and
-// compares the advice with it. The loads have far too many choices for the search to try them all.
-// Nothing bounds a search that is cut short, so the seeds are fixed.
+// How good the advice is when a load has far too many choices for the search to try them all.
+// Most of these tests build a route around a part of a truck's cargo, so that an unloading is known
+// to be enough. Nothing bounds a search that is cut short, so the seeds are fixed.
 import random { Rng }
 import ./bridges { Bridge, Limits, Rating }
 import ./clearance { assess }
 import ./routes { Route }
-import ./samples { lorry }
+import ./samples { deck, kg_to_remove, limits, lorry, rated, stack }
 import ./trucks { Cargo, Truck }
-import ./units { Metres }
+import ./units { Metres, Position }
 
 const sack_kg: List<Int> = [20, 25, 40, 50]
 
@@ -60,6 +60,58 @@ fn wasted_kg(edit rng: Rng, truck: Truck, lighter: Truck) -> Int? {
   advice = assess(truck, draw_route_for(edit rng, lighter), search_steps: 3000).advice
   offer = try (advice.last() else return 0).unloading
   lighter.total_kg() - offer.lighter.total_kg()
+}
+
+test "a search that is cut short doesn't leave a tonne of sacks behind for nothing" {
+  truck = Truck {
+    ..lorry([
+      stack("sacks", 305, 20, 1.6),
+      stack("sacks", 165, 20, 3.6),
+      stack("sacks", 241, 20, 5.3),
+      stack("sacks", 145, 25, 7.7),
+    ]),
+    axle_spacings_m: [1.9, 3.2, 1.4],
+    front_axles: 2,
+    empty_axle_kg: [3500, 3400, 2400, 2400],
+  }
+
+  // A table of every weight and moment that could be removed shows that 4,135 kg is the least.
+  route: Route = [
+    rated("span", 35, limits(2087, 9622)),
+    rated("span", 38, limits(2166, 9782)),
+    rated("span", 8, limits(236, 10_001)),
+    rated("span", 6, limits(139, 6889)),
+  ]
+  expect kg_to_remove(assess(truck, route, search_steps: 10_000))
+    == [(:cross_alone, 4135), (:cross_normally, 4135)]
+}
+
+test "a search that is cut short finds the counterweight for a truck that can't cross empty" {
+  places: List<Position> = [4.4, 4.8, 5.2, 5.6, 6]
+  truck = Truck {
+    ..lorry(places.map(at_m => stack("sacks", 60, 25, at_m))),
+    empty_axle_kg: [4200, 2000],
+  }
+
+  // Keeping 40 sacks at 6 m takes 500 kg off the front axle, and leaves 3,500 kg on the rear one.
+  clearance = assess(truck, [deck(3700, 3700)], search_steps: 10_000)
+  expect kg_to_remove(clearance) is [(_, some(alone_kg)), (_, some(normal_kg))]
+    and max(alone_kg, normal_kg) <= (300 - 40) * 25
+}
+
+test "and finds one when the limits leave less room than one of the outermost sacks" {
+  cargo: List<Cargo> = [
+    stack("sacks", 30, 50, 5.049),
+    stack("sacks", 30, 20, 4.701),
+    stack("sacks", 30, 40, 5.388),
+    stack("sacks", 30, 20, 5.367),
+    stack("sacks", 30, 50, 5.484),
+  ]
+  truck = Truck { ..lorry(cargo), empty_axle_kg: [6000, 2000] }
+
+  // Of the last stack, 14 sacks are too few for the front axle, and 15 too many for the span.
+  advice = assess(truck, [rated("span", 39, limits(777.719, 5732))], search_steps: 3000).advice
+  expect advice[1].unloading?.lighter.total_kg() == 8000 + 740
 }
 
 test "the advice keeps as much as a load that is known to cross, to within two sacks" {
