@@ -2,7 +2,7 @@
 // for other subjects' tests too.
 import json
 import server/scenarios { CommandResult, run_command, start_command }
-import ./samples { limits, rated, rice_lorry, sturdy }
+import ./samples { limits, lorry, rated, rice_lorry, stack, sturdy }
 
 pub const demo: [u8] = embed "../demo/plan.json"
 const demo_sheet: [u8] = embed "../demo/sheet.txt"
@@ -14,6 +14,13 @@ pub fn with_tool(scene: fn()) {
 pub fn expect_output(args: Str, plan: Plan, exit_code: u8, stdout: Str) {
   with_tool(() => {
     expect run_command(args, input: json.encode(plan)) == CommandResult { exit_code, stdout }
+  })
+}
+
+pub fn expect_refusal(args: Str, input: Str, message: Str) {
+  with_tool(() => {
+    expect run_command(args, input: input)
+      == CommandResult { exit_code: 2, stderr: "convoy: {message}\n" }
   })
 }
 
@@ -52,6 +59,12 @@ test "exits with 2, and gives no verdicts, if the plan is refused" with scenario
       stderr: "convoy: Three-axle: its cargo would lift an axle off the road\n",
     }
   })
+}
+
+test "exits with 2 if an alone limit is a kilogram below the normal one" with scenarios {
+  route: Route = [rated("Depot", 6, sturdy, limits(400, 12_001))]
+  input = json.encode(Plan { trucks: [rice_lorry()], route }).replace("12001", "11999")
+  expect_refusal("", input, `"route[0].rating": must not have a normal limit above its alone limit`)
 }
 
 test "exits with 3 if the output is lost" with scenarios {
@@ -102,6 +115,12 @@ test "--reload refuses a truck that would tip, and over a million pieces" with s
   })
 }
 
+test "--reload refuses one piece over a million" with scenarios {
+  bulk = lorry([stack("bags", 1_000_001, 1, 2)], name: "Bulk")
+  input = json.encode(Plan { trucks: [bulk], route: [rated("Depot", 6, sturdy)] })
+  expect_refusal("--reload alone", input, "can't reload more than 1,000,000 pieces")
+}
+
 test "an option that is given twice is refused by name, even with the same value" with scenarios {
   (option, args) = each(
     ("--bridge", "--bridge Weak --bridge Strong"),
@@ -112,8 +131,6 @@ test "an option that is given twice is refused by name, even with the same value
   )
 
   route: Route = [rated("Weak", 6, limits(50, 4000)), rated("Strong", 6, sturdy)]
-  with_tool(() => {
-    expect run_command(args, input: json.encode(Plan { trucks: [rice_lorry()], route }))
-      == CommandResult { exit_code: 2, stderr: "convoy: {option} was given twice (see --help)\n" }
-  })
+  input = json.encode(Plan { trucks: [rice_lorry()], route })
+  expect_refusal(args, input, "{option} was given twice (see --help)")
 }

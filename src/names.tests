@@ -1,8 +1,8 @@
 // Which names count as the same, whether they're trucks', bridges' or the NAME of --bridge.
 import json
-import server/scenarios { CommandResult, run_command }
+import server/scenarios
 import ./bridges { Bridge }
-import ./main { expect_output, with_tool }
+import ./main { expect_output, expect_refusal }
 import ./plans { Plan, find_checkpoint, refusal, truck_json }
 import ./routes { Route }
 import ./samples { rated, rice_lorry, sturdy, tent_lorry, unrated }
@@ -214,6 +214,25 @@ test "--bridge shows a span whose name is in Turkish capitals" with scenarios {
     """)
 }
 
+test "names are compared pair by pair, so matching a third doesn't make two the same"
+    with scenarios {
+  route: Route = [
+    rated("KM 12", 6, sturdy),
+    rated("KM\u{200f}12", 8, sturdy),
+    Bridge { name: "KM12", span_m: 20 },
+  ]
+  expect_output("--bridge 'KM\t12'", Plan { trucks: [rice_lorry()], route }, exit_code: 0, """
+    Lorry at KM 12: CROSS NORMALLY
+      axles 5,500 + 9,500 = 15,000 kg, 2.5 m wide
+      KM 12: cross normally
+        worst bending 139.745 kN·m, with axle 2 at 3 m of 6 m
+      KM\u{fffd}12: cross normally
+        worst bending 196.215 kN·m, with axle 2 at 3.267 m of 8 m
+      elsewhere on the route, do not cross: KM12
+
+    """)
+}
+
 test "two trucks whose names differ in Turkish case, a tab and a mark are refused" with scenarios {
   input = json.encode(Plan {
     trucks: [rice_lorry(), tent_lorry()],
@@ -221,8 +240,5 @@ test "two trucks whose names differ in Turkish case, a tab and a mark are refuse
   })
     .replace("Lorry", "İzmir 1")
     .replace("Light", `İZMİR\t1\u200e`)
-  with_tool(() => {
-    stderr = "convoy: \"trucks\": must all have different names\n"
-    expect run_command("", input: input) == CommandResult { exit_code: 2, stderr }
-  })
+  expect_refusal("", input, `"trucks": must all have different names`)
 }

@@ -3,13 +3,14 @@ import json
 import server/scenarios { CommandResult, run_command }
 import ./bridges { Bridge }
 import ./checkpoints { Checkpoint, assess_at }
-import ./main { demo, expect_output, run_edited, with_tool }
+import ./main { demo, expect_output, expect_refusal, run_edited, with_tool }
 import ./plans { Plan, read_plan }
 import ./report { describe_at }
 import ./report_model { expected_at, without_commas }
 import ./routes { Route }
 import ./samples {
-  RouteSketch, TruckSketch, crate, deck, girder, limits, lorry, rated, stack, tent_lorry, unrated,
+  RouteSketch, TruckSketch, crate, deck, girder, limits, lorry, rated, rice_lorry, stack, sturdy,
+  tent_lorry, unrated,
 }
 import ./trucks { Truck }
 
@@ -154,6 +155,47 @@ test "--bridge keeps the lines on width and steering" with scenarios {
     """)
 }
 
+test "--bridge removes more if the least unloading would overload another bridge" with scenarios {
+  // Removing the pump would do for the girder, but would put 7,000 kg on the front axle.
+  truck = lorry([stack("tank", 1, 5000, 0.8), stack("pump", 1, 2000, 5)], name: "Overhung")
+  route: Route = [rated("Girder", 20, limits(450, 12_000)), rated("Deck", 4, limits(400, 6500))]
+  expect_output("--bridge Girder", Plan { trucks: [truck], route }, exit_code: 1, """
+    Overhung at Girder: DO NOT CROSS
+      axles 6,500 + 5,500 = 12,000 kg, 2.5 m wide
+      Girder: do not cross
+        worst bending 485.471 kN·m, with axle 1 at 10.917 m of 20 m
+        over the normal limits: bending 485.471 > 450 kN·m
+        the bridge has no alone limits
+      To cross Girder at least alone, remove 5,000 kg:
+        tank: 1 of 1 (5,000 kg each, at 0.8 m)
+        checked again with axles 2,500 + 4,500 = 7,000 kg:
+          Girder: cross normally
+      To cross Girder normally, remove 5,000 kg:
+        tank: 1 of 1 (5,000 kg each, at 0.8 m)
+        checked again with axles 2,500 + 4,500 = 7,000 kg:
+          Girder: cross normally
+
+    """)
+}
+
+test "--bridge blames an unrated bridge only for the goal that this one would allow"
+    with scenarios {
+  here = rated("Here", 6, limits(400, 2500), limits(400, 9000))
+  route: Route = [here, Bridge { name: "Far", span_m: 20 }]
+  expect_output("--bridge Here", Plan { trucks: [rice_lorry()], route }, exit_code: 1, """
+    Lorry at Here: DO NOT CROSS
+      axles 5,500 + 9,500 = 15,000 kg, 2.5 m wide
+      Here: do not cross
+        worst bending 139.745 kN·m, with axle 2 at 3 m of 6 m
+        over the normal limits: axle 9,500 > 2,500 kg
+        over the alone limits: axle 9,500 > 9,000 kg
+      No unloading lets it cross Here at least alone and suits the other bridges.
+        (another bridge would refuse it or give a worse verdict: see the whole report)
+      No unloading lets it cross Here normally.
+
+    """)
+}
+
 test "--bridge refuses an unknown name, --reload, and a truck that would tip" with scenarios {
   input = json.encode(Plan { trucks: [tent_lorry()], route: [culvert, highway] })
   with_tool(() => {
@@ -172,6 +214,12 @@ test "--bridge refuses an unknown name, --reload, and a truck that would tip" wi
       stderr: "convoy: Three-axle: its cargo would lift an axle off the road\n",
     }
   })
+}
+
+test "--bridge gives no verdict for an earlier truck if a later one would tip" with scenarios {
+  crane = lorry([stack("jib", 1, 3000, 8)], name: "Crane")
+  input = json.encode(Plan { trucks: [rice_lorry(), crane], route: [rated("Depot", 6, sturdy)] })
+  expect_refusal("--bridge Depot", input, "Crane: its cargo would lift an axle off the road")
 }
 
 test "at one bridge, the heading and the advice name it, and no other bridge has a line" {

@@ -4,12 +4,12 @@ import random
 import server/scenarios { CommandResult, run_command }
 import ./bridges { Rating }
 import ./clearance { WouldTip, assess }
-import ./main { run_edited, with_tool }
+import ./main { expect_output, run_edited, with_tool }
 import ./plans { Plan }
 import ./report_model { expected_report, without_commas }
 import ./samples {
   RouteSketch, TruckSketch, crate, deck, drawn_convoy, drawn_route, girder, limits, lorry, rated,
-  unrated,
+  rice_lorry, stack, sturdy, unrated,
 }
 import ./units { Kilograms, Length }
 
@@ -42,6 +42,36 @@ test "a refusal gives its reasons and the cargo to remove" {
     """
 }
 
+test "a bridge that is crossed twice is listed twice, and may have only alone limits"
+    with scenarios {
+  truck = lorry([stack("winch", 2, 600, -0.5), stack("rice", 80, 50, 1.5)], name: "Winch truck")
+  timber = Bridge { name: "Timber", span_m: 8, rating: Rating { alone: limits(400, 6000) } }
+  route: Route = [timber, rated("Depot", 6, sturdy), timber]
+  expect_output("", Plan { trucks: [truck], route }, exit_code: 1, """
+    Winch truck: DO NOT CROSS
+      axles 6,850 + 3,350 = 10,200 kg, 2.5 m wide
+      Timber: do not cross
+        worst bending 139.746 kN·m, with axle 1 at 4.657 m of 8 m
+        the bridge has no normal limits
+        over the alone limits: axle 6,850 > 6,000 kg
+      Depot: cross normally
+        worst bending 100.764 kN·m, with axle 1 at 3 m of 6 m
+      Timber: do not cross
+        worst bending 139.746 kN·m, with axle 1 at 4.657 m of 8 m
+        the bridge has no normal limits
+        over the alone limits: axle 6,850 > 6,000 kg
+      To cross every bridge at least alone, remove 900 kg:
+        winch: 1 of 2 (600 kg each, at -0.5 m)
+        rice: 6 of 80 (50 kg each, at 1.5 m)
+        checked again with axles 5,987 + 3,313 = 9,300 kg:
+          Timber: cross alone
+          Depot: cross normally
+          Timber: cross alone
+      No unloading lets it cross every bridge normally.
+
+    """)
+}
+
 test "a missing rating, missing limits and too much width are named" {
   text = report_on(Truck { ..lorry([]), width_m: 4.2 }, [unrated(), girder(1000)])
   expect text.contains("    the bridge has no rating\n")
@@ -53,6 +83,25 @@ test "a search that was cut short says so" {
   text = report_on(lorry([crate(8000, 4)]), [deck(2000, 9000)], search_steps: 0)
   expect text.contains("the search ran out of steps, so less may be enough")
   expect text.contains("No unloading that was tried lets it cross every bridge normally.")
+}
+
+test "with no search steps, a first guess is offered, and no goal is ruled out" with scenarios {
+  route: Route = [rated("Here", 6, limits(400, 2500), limits(400, 9000))]
+  expect_output("--search-steps 0", Plan { trucks: [rice_lorry()], route }, exit_code: 1, """
+    Lorry: DO NOT CROSS
+      axles 5,500 + 9,500 = 15,000 kg, 2.5 m wide
+      Here: do not cross
+        worst bending 139.745 kN·m, with axle 2 at 3 m of 6 m
+        over the normal limits: axle 9,500 > 2,500 kg
+        over the alone limits: axle 9,500 > 9,000 kg
+      To cross every bridge at least alone, remove 700 kg:
+        rice: 14 of 200 (50 kg each, at 3 m)
+        (the search ran out of steps, so less may be enough)
+        checked again with axles 5,325 + 8,975 = 14,300 kg:
+          Here: cross alone
+      No unloading that was tried lets it cross every bridge normally.
+
+    """)
 }
 
 test "a name can't forge a line" {
