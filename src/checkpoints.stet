@@ -2,12 +2,14 @@
 pub module
 
 import ./bridges { Bridge, Rating, Verdict }
-import ./clearance { Advice, Clearance, WouldTip, advise, assess, default_search_steps }
+import ./clearance {
+  Advice, Clearance, WouldTip, advise, assess, default_search_steps, pool_unloadings,
+}
 import ./names { Group, are_same, group_same }
 import ./routes { Route, axles_decide, may_carry, route_allows, route_verdict }
 import ./trucks { Axles, Truck }
 import ./units { Length }
-import ./unloading { Unloading, check_unloading, is_enough }
+import ./unloading { check_unloading, is_enough }
 
 part proofs/checkpoints
 
@@ -92,17 +94,12 @@ pub fn assess_at(
 
   here = assess(truck, checkpoint.spans, search_steps)
   before = here.trip.axles
-  checked: List<Advice> = match here.advice {
-    [] => []
-    [only] => [checkpoint.recheck(only, truck, before, search_steps)]
-    [first, second] => {
-      alone = checkpoint.recheck(first, truck, before, search_steps)
-      normally = checkpoint.recheck(second, truck, before, search_steps)
-      [alone.improved_by(normally.unloading), normally.improved_by(alone.unloading)]
-    }
-    else => panic("there are only two better verdicts")
+  rechecked = here.advice.map(advice => checkpoint.recheck(advice, truck, before, search_steps))
+  prove every advice in rechecked {
+    checkpoint.is_safe(advice, truck, before) and checkpoint.is_least(advice, truck, before)
   }
 
+  checked = pool_unloadings(rechecked)
   var blocked = List<Verdict>()
   for at, advice in checked {
     if advice.unloading is none and here.advice[at].unloading is not none {

@@ -5,7 +5,7 @@ import ./bridges { Verdict }
 import ./routes { Route, Trip, judge_trip, may_carry }
 import ./search
 import ./trucks { Burden, Steering, Truck }
-import ./unloading { Unloading, can_drive, check_unloading, is_enough }
+import ./unloading { Unloading, can_drive, check_unloading, is_enough, removing_nothing_keeps_all }
 
 pub const default_search_steps = 1_000_000
 
@@ -109,16 +109,13 @@ pub fn assess(truck: Truck, route: Route, search_steps: Size = default_search_st
   }
 
   trip = judge_trip(truck, route) else fail WouldTip {}
-  advice: List<Advice> = match trip.verdict {
+  goals: List<Verdict> = match trip.verdict {
     :cross_normally => []
-    :cross_alone => [advise(truck, route, :cross_normally, search_steps)]
-    :do_not_cross => {
-      alone = advise(truck, route, :cross_alone, search_steps)
-      normally = advise(truck, route, :cross_normally, search_steps)
-      [alone.improved_by(normally.unloading), normally.improved_by(alone.unloading)]
-    }
+    :cross_alone => [:cross_normally]
+    :do_not_cross => [:cross_alone, :cross_normally]
   }
 
+  advice = pool_unloadings(goals.map(goal => advise(truck, route, goal, search_steps)))
   Clearance { trip, steering: truck.steering(trip.axles), advice }
 }
 
@@ -127,7 +124,9 @@ pub fn assess(truck: Truck, route: Route, search_steps: Size = default_search_st
 pub fn least_unloading(truck: Truck, route: Route, goal: Goal, search_steps: Size) -> Advice {
   claim result.is_least(truck, route, goal)
 
-  as_it_is = check_unloading(truck, List.filled(truck.cargo.size, 0), route)
+  nothing = List.filled(truck.cargo.size, 0)
+  proof removing_nothing_keeps_all(truck, nothing)
+  as_it_is = check_unloading(truck, nothing, route)
   if as_it_is is some(offer) and offer.trip.verdict.meets(goal.verdict) {
     return Advice { goal: goal.verdict, unloading: offer, is_search_complete: true }
   }
@@ -138,7 +137,9 @@ pub fn least_unloading(truck: Truck, route: Route, goal: Goal, search_steps: Siz
   // `assess` doesn't look for a way to cross alone if the truck already may.
   if goal == :normally and judge_trip(truck, route)?.verdict == :cross_alone { return advice }
   other: Verdict = if goal == :alone { :cross_normally } else { :cross_alone }
-  advice.improved_by(advise(truck, route, other, search_steps).unloading)
+  pooled = pool_unloadings([advice, advise(truck, route, other, search_steps)])
+  prove pooled[0].goal == goal.verdict and not pooled[0].is_search_complete
+  pooled[0]
 }
 
 // All that `assess` claims of its advice, and nothing comes off a truck that needs no unloading.
@@ -193,8 +194,14 @@ internal fn advise(truck: Truck, route: Route, goal: Verdict, search_steps: Size
   advice
 }
 
-// A search that ran out of steps may have missed what the search for the other goal found.
-internal fn Advice.improved_by(self, other: Unloading?) -> Advice {
+// A search that ran out of steps may have missed what the search for the other goal found. So where
+// there is advice for both goals, each takes the other's unloading if that will do and is less.
+internal fn pool_unloadings(take advice: List<Advice>) -> List<Advice> {
+  [first, second] = advice else return advice
+  [first.improved_by(second.unloading), second.improved_by(first.unloading)]
+}
+
+fn Advice.improved_by(self, other: Unloading?) -> Advice {
   rival = other else return self
   if not rival.trip.verdict.meets(@goal) { return self }
   if @unloading is some(offer) and offer.lighter.total_kg() >= rival.lighter.total_kg() {

@@ -122,6 +122,13 @@ proof fn lighter_truck_is_alike(truck: Truck, removed: [Int], lighter: Truck, ro
   }
 }
 
+internal proof fn removing_nothing_keeps_all(truck: Truck, removed: [Int]) {
+  require removed.size == truck.cargo.size and every count in removed { count == 0 }
+  claim truck.can_lose(removed) and truck.burden_without(removed) == truck.burden()
+
+  sums_match(truck.cargo, removed, truck.cargo, truck.cargo.size)
+}
+
 proof fn sums_match(cargo: [Cargo], removed: [Int], left: [Cargo], end: Int) {
   require 0 <= end <= cargo.size and removed.size == cargo.size and left.size == cargo.size
   require every at, item in cargo { is_reduced(item, removed[at], left[at]) }
