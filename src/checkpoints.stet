@@ -87,7 +87,7 @@ pub fn assess_at(
   claim if succeeds {
     every advice in result.clearance.advice {
       if advice.unloading is none and not result.blocked.has(advice.goal) {
-        advice.is_best(truck, checkpoint.spans)
+        advice.is_least(truck, checkpoint.spans)
       }
     }
   }
@@ -142,7 +142,7 @@ fn Checkpoint.recheck(
   search_steps: Size,
 ) -> Advice {
   proved require advice.goal != :do_not_cross
-  proved require advice.is_sound(truck, @spans) and advice.is_best(truck, @spans)
+  proved require advice.is_sound(truck, @spans) and advice.is_least(truck, @spans)
   proved require if advice.unloading is some(offer) { truck.steers_on(offer.trip.axles) }
   claim result.goal == advice.goal
   claim @is_safe(result, truck, before)

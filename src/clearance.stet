@@ -92,7 +92,7 @@ pub fn assess(truck: Truck, route: Route, search_steps: Size = default_search_st
   // Unless the search ran out of steps, no unloading that reaches the goal and can steer is missed,
   // and the one offered is the least.
   claim if succeeds {
-    every advice in result.advice { advice.is_best(truck, route) }
+    every advice in result.advice { advice.is_least(truck, route) }
   }
 
   // Even if it did, an unloading is offered whenever the empty truck would reach the goal and
@@ -122,7 +122,7 @@ pub fn assess(truck: Truck, route: Route, search_steps: Size = default_search_st
 // The least that a truck has to give up to reach the goal and steer, which may be nothing. Where
 // `assess` has advice for that goal, this is the same.
 pub fn least_unloading(truck: Truck, route: Route, goal: Goal, search_steps: Size) -> Advice {
-  claim result.is_least(truck, route, goal)
+  claim result.is_right_for_sheet(truck, route, goal)
 
   nothing = List.filled(truck.cargo.size, 0)
   proof removing_nothing_keeps_all(truck, nothing)
@@ -142,24 +142,27 @@ pub fn least_unloading(truck: Truck, route: Route, goal: Goal, search_steps: Siz
   pooled[0]
 }
 
-// All that `assess` claims of its advice, and nothing comes off a truck that needs no unloading.
-pub spec fn Advice.is_least(self, truck: Truck, route: Route, goal: Goal) -> Bool {
+// What a loading sheet needs of its advice: the three terms below, and that nothing comes off a
+// truck that needs no unloading. Steering is left to the claim on the truck's final load.
+pub spec fn Advice.is_right_for_sheet(self, truck: Truck, route: Route, goal: Goal) -> Bool {
   @goal == goal.verdict
     and @is_sound(truck, route)
-    and @is_best(truck, route)
+    and @is_least(truck, route)
     and @has_fallback(truck, route)
     and if can_drive(truck, truck.burden(), route, @goal) {
       @unloading is some(offer) and every count in offer.removed { count == 0 }
     }
 }
 
+// Any unloading comes off this truck, was judged on every bridge, and reaches the goal.
 pub spec fn Advice.is_sound(self, truck: Truck, route: Route) -> Bool {
   if @unloading is some(offer) {
     offer.comes_from(truck) and offer.clears(route) and offer.trip.verdict.meets(@goal)
   }
 }
 
-pub spec fn Advice.is_best(self, truck: Truck, route: Route) -> Bool {
+// If the search finished, no smaller unloading would do, and none at all if none is offered.
+pub spec fn Advice.is_least(self, truck: Truck, route: Route) -> Bool {
   every rival: List<Int> {
     if @is_search_complete and is_enough(truck, rival, route, @goal) {
       @unloading is some(offer) and offer.lighter.burden().kg >= truck.burden_without(rival).kg
@@ -167,6 +170,7 @@ pub spec fn Advice.is_best(self, truck: Truck, route: Route) -> Bool {
   }
 }
 
+// An unloading is offered if the empty truck would do.
 pub spec fn Advice.has_fallback(self, truck: Truck, route: Route) -> Bool {
   if can_drive(truck, Burden { kg: 0, kg_mm: 0 }, route, @goal) { @unloading is not none }
 }
@@ -178,7 +182,7 @@ pub spec fn Advice.is_no_worse_than(self, other: Unloading?) -> Bool {
 }
 
 internal fn advise(truck: Truck, route: Route, goal: Verdict, search_steps: Size) -> Advice {
-  claim result.goal == goal and result.is_sound(truck, route) and result.is_best(truck, route)
+  claim result.goal == goal and result.is_sound(truck, route) and result.is_least(truck, route)
   claim result.has_fallback(truck, route)
   claim if route.any(bridge => bridge.rating is none) { result.unloading is none }
   claim if result.unloading is some(offer) { truck.steers_on(offer.trip.axles) }

@@ -229,7 +229,7 @@ pub spec fn Sheet.is_sound(self, convoy: [Truck], route: Route, goal: Goal) -> B
 
 // The truck goes just if an unloading was found, and then with that unloading and what is put on.
 spec fn Section.is_sound(self, truck: Truck, convoy: [Truck], route: Route, goal: Goal) -> Bool {
-  @advice.is_least(truck, route, goal)
+  @advice.is_right_for_sheet(truck, route, goal)
     and if @advice.unloading is some(offer) {
       @load is some(load)
         and load.comes_from(offer.lighter, convoy)
@@ -240,7 +240,7 @@ spec fn Section.is_sound(self, truck: Truck, convoy: [Truck], route: Route, goal
 }
 
 spec fn Section.is_unloaded(self, truck: Truck, route: Route, goal: Goal) -> Bool {
-  @advice.is_least(truck, route, goal) and not truck.tips_under(truck.burden())
+  @advice.is_right_for_sheet(truck, route, goal) and not truck.tips_under(truck.burden())
 }
 
 pub spec fn Sheet.is_full(self, convoy: [Truck], route: Route, goal: Goal) -> Bool {

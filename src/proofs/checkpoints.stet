@@ -20,6 +20,7 @@ pub spec fn Checkpoint.is_safe(self, advice: Advice, truck: Truck, before: Axles
     }
 }
 
+// Like `Advice.is_least`, among the unloadings that suit the other bridges.
 pub spec fn Checkpoint.is_least(self, advice: Advice, truck: Truck, before: Axles) -> Bool {
   every rival: List<Int> {
     if advice.is_search_complete and @is_enough(truck, rival, before, advice.goal) {
