@@ -2,8 +2,9 @@
 import cli
 import io
 import system
-import ./checkpoints { assess_at }
-import ./clearance { Goal, assess, default_search_steps }
+import ./bridges { Verdict }
+import ./checkpoints { Checkpoint, assess_at }
+import ./clearance { Goal, WouldTip, assess, default_search_steps }
 import ./plans { Plan, find_checkpoint, read_plan }
 import ./reloading { Sheet, is_refused, max_pieces, reload }
 import ./report
@@ -83,26 +84,8 @@ fn main() -> u8 {
   source = io.reader_or_stdin(options.plan?.path()).read_all() catch e { return stop(2, "{e}") }
   plan = read_plan(source) catch e { return stop(2, "{e}") }
   if options.bridge is some(name) { return print_bridge(plan, name, options.search_steps) }
-  goal = options.reload else return print_report(plan, options.search_steps)
+  goal = options.reload else return print_report(plan, checkpoint: none, options.search_steps)
   print_sheet(plan, goal, options.search_steps)
-}
-
-fn print_report(plan: Plan, search_steps: Size) -> u8 {
-  claim is_report_code(result, plan)
-
-  var sections = List<Text>(), all_may_cross = true
-  for at, truck in plan.trucks {
-    invariant all_may_cross == every done in plan.trucks[..at] { may_cross(done, plan.route) }
-
-    answer = assess(truck, plan.route, search_steps) catch clearance.WouldTip {} {
-      return refuse_tipping(truck)
-    }
-
-    if answer.trip.verdict == :do_not_cross { all_may_cross = false }
-    sections.push(report.describe(truck, plan.route, answer))
-  }
-
-  finish(sections.join("\n"), all_may_cross)
 }
 
 fn print_bridge(plan: Plan, name: Str, search_steps: Size) -> u8 {
@@ -111,19 +94,44 @@ fn print_bridge(plan: Plan, name: Str, search_steps: Size) -> u8 {
   checkpoint = find_checkpoint(plan.route, name)
     else return stop(2, "no bridge on the route is named \"{name}\"")
 
+  print_report(plan, checkpoint, search_steps)
+}
+
+// The report is on the checkpoint's bridge if there is one, and otherwise on the whole route.
+fn print_report(plan: Plan, checkpoint: Checkpoint?, search_steps: Size) -> u8 {
+  spec shown = checkpoint?.spans else plan.route
+  claim is_report_code(result, Plan { ..plan, route: shown })
+
   var sections = List<Text>(), all_may_cross = true
   for at, truck in plan.trucks {
-    invariant all_may_cross == every done in plan.trucks[..at] { may_cross(done, checkpoint.spans) }
+    invariant all_may_cross == every done in plan.trucks[..at] { may_cross(done, shown) }
 
-    answer = assess_at(truck, checkpoint, search_steps) catch clearance.WouldTip {} {
+    (verdict, section) = judge_and_describe(
+      truck, plan.route, checkpoint, search_steps,
+    ) catch WouldTip {} {
       return refuse_tipping(truck)
     }
 
-    if answer.clearance.trip.verdict == :do_not_cross { all_may_cross = false }
-    sections.push(report.describe_at(truck, checkpoint, answer))
+    if verdict == :do_not_cross { all_may_cross = false }
+    sections.push(section)
   }
 
   finish(sections.join("\n"), all_may_cross)
+}
+
+fn judge_and_describe(
+  truck: Truck,
+  route: Route,
+  checkpoint: Checkpoint?,
+  search_steps: Size,
+) -> (Verdict, Text) {
+  if checkpoint is some(here) {
+    answer = assess_at(truck, here, search_steps)
+    return (answer.clearance.trip.verdict, report.describe_at(truck, here, answer))
+  }
+
+  answer = assess(truck, route, search_steps)
+  (answer.trip.verdict, report.describe(truck, route, answer))
 }
 
 fn print_sheet(plan: Plan, goal: Goal, search_steps: Size) -> u8 {
