@@ -98,6 +98,21 @@ pub fn Bridge.judge(self, axles: Axles, width_m: Length) -> Crossing {
   Crossing { verdict: @verdict(strain), strain }
 }
 
+// Whether the truck's verdict here is worse than `goal`.
+internal fn Bridge.refuses(self, axles: Axles, width_m: Length, goal: Verdict) -> Bool {
+  claim result == not @allows(axles, width_m, goal)
+
+  not @judge(axles, width_m).verdict.meets(goal)
+}
+
+// The limits that decide whether a truck may cross at least as well as `goal`. Either set will do
+// for crossing alone, but an alone limit is never below the normal one, so the normal set only
+// counts if it's the only one.
+internal fn Bridge.limits_for(self, goal: Verdict) -> Limits? {
+  rating = try @rating
+  if goal == :cross_normally { rating.normal } else { rating.alone else rating.normal }
+}
+
 // Whether the bridge has limits for a crossing as good as `goal`, and all are too narrow.
 pub fn Bridge.is_too_narrow(self, width_m: Length, goal: Verdict) -> Bool {
   // Width is only blamed if no load would be allowed, though a narrower truck could be.
@@ -105,10 +120,7 @@ pub fn Bridge.is_too_narrow(self, width_m: Length, goal: Verdict) -> Bool {
     @allows([], 0.001, goal) and every axles: Axles { not @allows(axles, width_m, goal) }
   }
 
-  // An alone limit is never below the normal one, so it's the widest if it counts.
-  rating = @rating else return false
-  widest = if goal == :cross_normally { rating.normal } else { rating.alone else rating.normal }
-  widest is some(limits) and width_m > limits.width_m
+  @limits_for(goal) is some(limits) and width_m > limits.width_m
 }
 
 fn heaviest_kg(axles: Axles) -> Int {

@@ -1,6 +1,6 @@
 // A truck while pieces are put on it. It keeps running totals, so that trying one more piece
 // doesn't mean adding up all of its cargo again.
-import ./bridges { Bridge, Verdict }
+import ./bridges { Verdict }
 import ./loads { Load }
 import ./routes { Route, route_allows }
 import ./trucks { Axles, Burden, Payload, Place, Truck }
@@ -67,15 +67,9 @@ fn Carrier.can_bear(edit self, piece: Piece, place: Size) -> Bool {
   width_m = max(@width_m, piece.width_m)
   proof axles_decide_bearing(@chassis, payload.burden(), axles, width_m, @route, @goal)
   if not @chassis.steering(axles).can_steer() { return false }
-  if @is_refused(@route[@obstacle], axles, width_m) { return false }
-  @obstacle = @route.find_where(bridge => @is_refused(bridge, axles, width_m)) else return true
+  if @route[@obstacle].refuses(axles, width_m, @goal) { return false }
+  @obstacle = @route.find_where(bridge => bridge.refuses(axles, width_m, @goal)) else return true
   false
-}
-
-fn Carrier.is_refused(self, bridge: Bridge, axles: Axles, width_m: Length) -> Bool {
-  claim result == not bridge.allows(axles, width_m, @goal)
-
-  not bridge.judge(axles, width_m).verdict.meets(@goal)
 }
 
 fn Carrier.payload_with(self, piece: Piece, place: Size) -> Payload {

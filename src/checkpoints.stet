@@ -115,7 +115,7 @@ fn Checkpoint.worse_than(self, shown: Verdict, axles: Axles, width_m: Length) ->
   claim @is_warned_by(result, shown, axles, width_m)
 
   // Comparing names takes far longer than judging spans, so it's only done if there's one to name.
-  if @others.all(span => span.judge(axles, width_m).verdict.meets(shown)) { return [] }
+  if not @others.any(span => span.refuses(axles, width_m, shown)) { return [] }
 
   group_same(@others.map(span => span.name))
     .map(group => @heading(group, axles, width_m))
@@ -174,9 +174,7 @@ fn Checkpoint.recheck(
 fn Checkpoint.accepts(self, before: Axles, after: Axles, width_m: Length) -> Bool {
   claim result == @suits_others(before, after, width_m)
 
-  @others.all(
-    bridge => bridge.judge(after, width_m).verdict.meets(verdict_needed(bridge, before, width_m))
-  )
+  not @others.any(bridge => bridge.refuses(after, width_m, verdict_needed(bridge, before, width_m)))
 }
 
 fn verdict_needed(bridge: Bridge, before: Axles, width_m: Length) -> Verdict {
@@ -200,8 +198,6 @@ fn stand_in(bridge: Bridge, before: Axles, width_m: Length) -> Bridge {
     if is_suited(bridge, before, after, width_m) { result.allows(after, width_m, :cross_normally) }
   }
 
-  rating = bridge.rating else return bridge
-  is_normal = verdict_needed(bridge, before, width_m) == :cross_normally
-  limits = if is_normal { rating.normal } else { rating.alone else rating.normal }
+  limits = bridge.limits_for(verdict_needed(bridge, before, width_m))
   Bridge { ..bridge, rating: limits.map(normal => Rating { normal }) }
 }

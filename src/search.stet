@@ -250,8 +250,8 @@ fn Search.fits(edit self, payload: Payload) -> Bool {
   // A load that can't steer may still reveal an obstacle, but a long route is too slow to try with
   // every one of them.
   if not can_steer and payload.kg <= @most_allowed_kg { return false }
-  if @obstacles.any(bridge => @is_refused(bridge, axles)) { return false }
-  if @route.first_where(bridge => @is_refused(bridge, axles)) is some(obstacle) {
+  if @obstacles.any(bridge => bridge.refuses(axles, @truck.width_m, @goal)) { return false }
+  if @route.first_where(bridge => bridge.refuses(axles, @truck.width_m, @goal)) is some(obstacle) {
     @obstacles.push(obstacle)
     return false
   }
@@ -265,13 +265,7 @@ fn Search.is_surely_overloaded(self, payload: Payload) -> Bool {
   claim if result { is_hopeless(@aim(), payload.burden()) }
 
   axles = @truck.axles_under(payload) else return false
-  @obstacles.any(bridge => @is_refused(bridge, axles))
-}
-
-fn Search.is_refused(self, bridge: Bridge, axles: Axles) -> Bool {
-  claim result == not bridge.allows(axles, @truck.width_m, @goal)
-
-  not bridge.judge(axles, @truck.width_m).verdict.meets(@goal)
+  @obstacles.any(bridge => bridge.refuses(axles, @truck.width_m, @goal))
 }
 
 // Finds by halving the largest count that's accepted, or else 0.
