@@ -6,7 +6,7 @@ import ./bridges { Verdict }
 import ./checkpoints { Checkpoint, assess_at }
 import ./clearance { Goal, WouldTip, assess, default_search_steps }
 import ./plans { Plan, find_checkpoint, read_plan }
-import ./reloading { Sheet, is_refused, max_pieces, reload }
+import ./reloading { Sheet, cannot_reload, max_pieces, reload }
 import ./report
 import ./routes { Route, may_carry }
 import ./trucks { Truck }
@@ -68,7 +68,7 @@ fn main() -> u8 {
       } else if options.reload is none {
         is_report_code(result, plan)
       } else {
-        (result == 2) == is_refused(plan.trucks)
+        (result == 2) == cannot_reload(plan.trucks)
       }
     }
   }
@@ -135,7 +135,7 @@ fn judge_and_describe(
 }
 
 fn print_sheet(plan: Plan, goal: Goal, search_steps: Size) -> u8 {
-  claim (result == 2) == is_refused(plan.trucks)
+  claim (result == 2) == cannot_reload(plan.trucks)
   claim result == 2 or reload returned _
 
   sheet = reload(plan.trucks, plan.route, goal, search_steps) catch refusal {

@@ -33,7 +33,7 @@ pub fn reload(
   search_steps: Size = default_search_steps,
 ) -> Sheet fails Refusal {
   // A convoy is refused just when it has too many pieces, or a truck that would tip.
-  claim fails == is_refused(convoy)
+  claim fails == cannot_reload(convoy)
 
   // No piece is lost or made up: each is on one truck that goes, or is listed as left behind.
   claim if succeeds { result.accounts_for(convoy) }
@@ -179,7 +179,7 @@ fn has_room_for_any(
 
 // What the claims above mean.
 
-pub spec fn is_refused(convoy: [Truck]) -> Bool {
+pub spec fn cannot_reload(convoy: [Truck]) -> Bool {
   convoy.sum(truck => truck.cargo.sum(item => Int(item.count))) > 1_000_000
     or any truck in convoy { truck.tips_under(truck.burden()) }
 }

@@ -66,7 +66,7 @@ pub fn propose(truck: Truck, route: Route, goal: Verdict, max_steps: Size) -> Pr
       search.best_kept_kg >= 0
     }
 
-    search.reload(order)
+    search.load_in_order(order)
   }
 
   if search.best_removed is none { search.find_counterweight(max_steps) }
@@ -79,7 +79,7 @@ pub fn propose(truck: Truck, route: Route, goal: Verdict, max_steps: Size) -> Pr
 }
 
 // Empties the truck, and puts back as much of each item in turn as will fit.
-fn Search.reload(edit self, order: LoadingOrder) {
+fn Search.load_in_order(edit self, order: LoadingOrder) {
   claim if @aim().is_met(Burden { kg: 0, kg_mm: 0 }) { @best_kept_kg >= 0 }
 
   cargo = @truck.cargo
