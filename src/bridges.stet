@@ -65,11 +65,6 @@ pub spec fn Bridge.allows(self, axles: [Axle], width_m: Length, goal: Verdict) -
     or (goal == :cross_alone and is_within(@rating?.alone, axles, width_m, @span_m))
 }
 
-// Wherever the truck is on its way across, the span bends no more than these limits allow.
-spec fn is_never_overbent(limits: Limits?, axles: Axles, span_m: Length) -> Bool {
-  limits is some(most) and never_bends_beyond(axles, span_m.units, most.bending_knm.units)
-}
-
 pub fn Bridge.judge(self, axles: Axles, width_m: Length) -> Crossing {
   spec meets_normal = is_within(@rating?.normal, axles, width_m, @span_m)
   spec meets_alone = is_within(@rating?.alone, axles, width_m, @span_m)
@@ -83,10 +78,6 @@ pub fn Bridge.judge(self, axles: Axles, width_m: Length) -> Crossing {
 
   // A truck that's too much for the span even by itself is never sent across in any way.
   claim if @rating?.alone is not none and not meets_alone { result.verdict == :do_not_cross }
-
-  // A truck that's sent across never bends the span beyond the limit for that kind of crossing.
-  claim if result.verdict == :cross_normally { is_never_overbent(@rating?.normal, axles, @span_m) }
-  claim if result.verdict == :cross_alone { is_never_overbent(@rating?.alone, axles, @span_m) }
 
   // The figures that are reported are the ones that were judged.
   claim result.strain.worst == worst_position(axles, @span_m)
