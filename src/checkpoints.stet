@@ -5,7 +5,7 @@ import ./bridges { Bridge, Rating, Verdict }
 import ./clearance {
   Advice, Clearance, WouldTip, advise, assess, default_search_steps, pool_unloadings,
 }
-import ./names { Group, are_same, group_same }
+import ./names { Group, are_same, overlapping_groups }
 import ./routes { Route, axles_decide, may_carry, route_allows, route_verdict }
 import ./trucks { Axles, Truck }
 import ./units { Length }
@@ -117,7 +117,7 @@ fn Checkpoint.worse_than(self, shown: Verdict, axles: Axles, width_m: Length) ->
   // Comparing names takes far longer than judging spans, so it's only done if there's one to name.
   if not @others.any(span => span.refuses(axles, width_m, shown)) { return [] }
 
-  group_same(@others.map(span => span.name))
+  overlapping_groups(@others.map(span => span.name))
     .map(group => @heading(group, axles, width_m))
     .filter(heading => not heading.verdict.meets(shown))
 }

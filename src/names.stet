@@ -11,13 +11,16 @@ pub fn keys_of(name: Str) -> NameKeys {
   NameKeys { typed: as_read(name), printed: as_read(replace_control_chars(name)) }
 }
 
+// `overlapping_groups` has the same rule, as a lookup for each key.
 pub fn NameKeys.matches(self, other: NameKeys) -> Bool {
   @typed == other.typed or @printed == other.printed
 }
 
 pub spec fn are_same(first: Str, second: Str) -> Bool { keys_of(first).matches(keys_of(second)) }
 
-pub fn are_distinct(names: [Text]) -> Bool { group_same(names).size == names.size }
+// Only a name that matches no earlier group starts one, so any match leaves fewer groups than
+// names.
+pub fn are_distinct(names: [Text]) -> Bool { overlapping_groups(names).size == names.size }
 
 // A name as it's first spelled, and the positions of it and the later names that are the same.
 pub data Group { name: Text, positions: List<Size> }
@@ -26,14 +29,18 @@ pub spec fn Group.is_among(self, names: [Text]) -> Bool {
   @positions.size > 0 and every at in @positions { at < names.size and are_same(@name, names[at]) }
 }
 
-// The groups are in the order in which their names first come.
-pub fn group_same(names: [Text]) -> List<Group> {
+// Each name joins every earlier group whose name it matches, or else starts a group of its own.
+// That may be two groups, since a name can match one as typed and another as printed, though those
+// two differ. It has to be in both, or a bridge could seem better than a span that has its name.
+pub fn overlapping_groups(names: [Text]) -> List<Group> {
   claim every at in 0..names.size {
     any group in result { group.positions.has(at) }
   }
 
   claim every group in result { group.is_among(names) }
 
+  // Calling `NameKeys.matches` for every group would be too slow on a long route, so each of its
+  // two comparisons is a lookup here. No two groups share a key, so each lookup finds at most one.
   var groups = List<Group>(), by_typed = Map<Text, Size>(), by_printed = Map<Text, Size>()
   for at, name in names {
     invariant every key, group in by_typed {

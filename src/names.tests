@@ -172,6 +172,25 @@ test "a name finds a bridge exactly when two trucks with those names would clash
   expect (find_checkpoint(route_of([planned]), asked) is none) == is_accepted(planned, asked)
 }
 
+// Some of these match two others that don't match each other.
+const chained_names: List<Text> = ["KM 12", "km\t12", "KM\u{200f}12", "KM12", "Ford"]
+
+test "the groups are those of comparing each name with each earlier group" {
+  names = List.filled_by(4, _ => chained_names[each(0..chained_names.size)])
+  var expected = List<Group>()
+  for at, name in names {
+    for edit group in expected {
+      if keys_of(group.name).matches(keys_of(name)) { group.positions.push(at) }
+    }
+
+    if not expected.any(group => group.positions.has(at)) {
+      expected.push(Group { name, positions: [at] })
+    }
+  }
+
+  expect overlapping_groups(names) == expected
+}
+
 test "--bridge shows spans whose names have tabs, line breaks or direction marks" with scenarios {
   route: Route = [
     rated("Long Bridge", 6, sturdy),
