@@ -103,6 +103,7 @@ pub fn worst_position(axles: Axles, span_m: Length) -> WorstPosition {
     }
   } by {
     if axles.size > 0 {
+      // A limit below the reported worst is broken at the reported place.
       only_higher_limits_hold(
         axles,
         span_m.units,

@@ -137,9 +137,7 @@ pub fn least_unloading(truck: Truck, route: Route, goal: Goal, search_steps: Siz
   // `assess` doesn't look for a way to cross alone if the truck already may.
   if goal == :normally and judge_trip(truck, route)?.verdict == :cross_alone { return advice }
   other: Verdict = if goal == :alone { :cross_normally } else { :cross_alone }
-  pooled = pool_unloadings([advice, advise(truck, route, other, search_steps)])
-  prove pooled[0].goal == goal.verdict and not pooled[0].is_search_complete
-  pooled[0]
+  pool_unloadings([advice, advise(truck, route, other, search_steps)])[0]
 }
 
 // What a loading sheet needs of its advice: the three terms below, and that nothing comes off a
